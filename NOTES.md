@@ -1,0 +1,23 @@
+# Notes
+
+## Open questions about the spec
+- **Which rule decides a tie?** The spec asks only for a fixed one. A value that equals several of
+  the model's quantiles gets the observed quantile in the middle of them, or the lower of the two
+  in the middle. So if a model has more than twice as many dry days as were observed, its dry days
+  all get a little rain.
+- **What is the end quantile's offset when that end is tied?** It's still the observed minimum less
+  the model's minimum, or the same for the maximums. The rule for ties doesn't change it.
+- **May a corrected value be physically impossible?** An offset can take rainfall below zero, or
+  humidity over 100%. The spec says "exactly the offset", so nothing is clipped.
+- **What is a run's period?** It's the years of the future values. A run brings the model's values
+  for the project's training years separately, and those are only used to fit.
+
+## Rules that must always hold
+1. A larger value is never corrected to less than a smaller one.
+2. A value above the training maximum, or below the minimum, gets exactly that end's offset.
+3. The order of the samples never changes a result, even where quantiles are tied.
+4. Nobody is shown a run, or a count that includes one, from a project that they aren't in.
+5. An upload key reaches only its own project.
+6. A run that has observations always gets corrected, and never shows a correction from
+   observations that have since been replaced.
+7. A bulk upload is saved whole or not at all.
