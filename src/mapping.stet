@@ -60,3 +60,91 @@ pub proof fn never_decreases(mapping: Mapping, smaller: Value, larger: Value) {
   require smaller <= larger
   claim mapping.correct(smaller) <= mapping.correct(larger)
 }
+
+// ## Fitting
+
+pub type Samples = List<Value> where it.size >= 1
+
+// Pairs the percentiles of the two, from 0 to 100. They needn't have the same number of samples.
+pub fn fit(training: Samples, observations: Samples) -> Mapping {
+  spec lowest = result.quantiles[0]
+  spec highest = result.quantiles[result.quantiles.size - 1]
+  claim is_minimum(lowest.model, training) and is_minimum(lowest.observed, observations)
+  claim is_maximum(highest.model, training) and is_maximum(highest.observed, observations)
+
+  (model, observed) = (percentiles(training), percentiles(observations))
+  Mapping {
+    quantiles: List.filled_by(101, at => Quantile { model: model[at], observed: observed[at] }),
+  }
+}
+
+fn percentiles(samples: Samples) -> List<Value> {
+  claim result.size == 101 and result.is_sorted()
+  claim is_minimum(result[0], samples) and is_maximum(result[100], samples)
+
+  sorted = samples.sorted()
+  prove every percent in 1..101 {
+    percentile(sorted, percent - 1) <= percentile(sorted, percent)
+  } by {
+    percentile_never_decreases(sorted, percent - 1, percent)
+  }
+
+  List.filled_by(101, percent => percentile(sorted, percent))
+}
+
+spec fn is_minimum(value: Value, samples: [Value]) -> Bool {
+  samples.has(value) and every sample in samples { value <= sample }
+}
+
+spec fn is_maximum(value: Value, samples: [Value]) -> Bool {
+  samples.has(value) and every sample in samples { sample <= value }
+}
+
+// Interpolates between the two nearest ranks, as NumPy and R do by default.
+fn percentile(sorted: [Value], percent: Int) -> Value {
+  proved require sorted.size >= 1, sorted.is_sorted(), 0 <= percent <= 100
+
+  position = (sorted.size - 1) * percent
+  (rank, hundredths) = (position / 100, position % 100)
+  if hundredths == 0 { return sorted[rank] }
+  interpolate(sorted[rank], sorted[rank + 1], hundredths, whole: 100)
+}
+
+proof fn percentile_never_decreases(sorted: [Value], lower: Int, higher: Int) {
+  require 1 <= sorted.size <= 1 << 48, sorted.is_sorted(), 0 <= lower <= higher <= 100
+  claim percentile(sorted, lower) <= percentile(sorted, higher)
+
+  (early, late) = ((sorted.size - 1) * lower, (sorted.size - 1) * higher)
+  prove 0 <= early <= late <= (sorted.size - 1) * 100
+  if early / 100 < late / 100 {
+    prove percentile(sorted, lower) <= sorted[early / 100 + 1]
+    prove sorted[early / 100 + 1] <= sorted[late / 100]
+    prove sorted[late / 100] <= percentile(sorted, higher)
+  } else {
+    prove early / 100 == late / 100 and early % 100 <= late % 100
+  }
+}
+
+pub proof fn order_is_ignored(
+  training: Samples,
+  observations: Samples,
+  shuffled_training: Samples,
+  shuffled_observations: Samples,
+  value: Value,
+) {
+  require is_permutation(training, shuffled_training)
+  require is_permutation(observations, shuffled_observations)
+  claim fit(training, observations).correct(value)
+    == fit(shuffled_training, shuffled_observations).correct(value)
+
+  same_percentiles(training, shuffled_training)
+  same_percentiles(observations, shuffled_observations)
+  prove identical(fit(training, observations), fit(shuffled_training, shuffled_observations))
+}
+
+proof fn same_percentiles(samples: Samples, shuffled: Samples) {
+  require is_permutation(samples, shuffled)
+  claim percentiles(samples) == percentiles(shuffled)
+
+  prove samples.sorted() == shuffled.sorted()
+}

@@ -25,3 +25,56 @@ test "the largest offset fits on the largest value" {
   expect mapping_of([(-1_000_000_000, 1_000_000_000)]).correct(1_000_000_000) == 3_000_000_000
   expect mapping_of([(1_000_000_000, -1_000_000_000)]).correct(-1_000_000_000) == -3_000_000_000
 }
+
+test "a percentile lies between the two nearest ranks" {
+  quantiles = fit([4, 1, 2, 3], [10, 0]).quantiles
+  expect quantiles[25] == Quantile { model: 1.75, observed: 2.5 }
+  expect quantiles[50] == Quantile { model: 2.5, observed: 5 }
+}
+
+test "a model's dry days stay dry if about as many were observed" {
+  mapping = fit([0, 0, 0, 2, 8], [0, 0, 1, 3, 12])
+  expect mapping.correct(0) == 0
+  expect mapping.correct(2) == 3
+  expect mapping.correct(10) == 14
+}
+
+test "a model that never varies gets the observed median, and each end's offset" {
+  mapping = fit([5], [1, 2, 9])
+  expect mapping.correct(5) == 2
+  expect mapping.correct(4) == 0
+  expect mapping.correct(6) == 10
+}
+
+type Reading = Int where -5 <= it <= 5  // Few enough that ties are common.
+type Readings = List<Reading> where it.size >= 1
+
+fn plain_percentile(readings: [Reading], percent: Int) -> F64 {
+  sorted = readings.sorted()
+  position = F64((sorted.size - 1) * percent) / 100
+  low = F64(sorted[position.floor().to_int() else panic("it's a rank")])
+  high = F64(sorted[position.ceil().to_int() else panic("it's a rank")])
+  low + (high - low) * (position - position.floor())
+}
+
+// The rules as README.md words them, in floats.
+fn plain_correction(training: [Reading], observations: [Reading], value: F64) -> F64 {
+  model = List.filled_by(101, percent => plain_percentile(training, percent))
+  observed = List.filled_by(101, percent => plain_percentile(observations, percent))
+  tied = List.filled_by(101, percent => percent).filter(at => (model[at] - value).abs() < 1e-9)
+  if not tied.is_empty() { return observed[tied[(tied.size - 1) / 2]] }
+  if value < model[0] { return value + observed[0] - model[0] }
+  if value > model[100] { return value + observed[100] - model[100] }
+
+  above = model.count(each => each < value)
+  slope = (observed[above] - observed[above - 1]) / (model[above] - model[above - 1])
+  observed[above - 1] + slope * (value - model[above - 1])
+}
+
+test "fitting and correcting match a plain version" (training: Readings, observations: Readings) {
+  mapping = fit(training.map(each => Amount(each)), observations.map(each => Amount(each)))
+  for quarters in -24..=24 {
+    expected = plain_correction(training, observations, F64(quarters) / 4)
+    expect (F64(mapping.correct(Amount.units(quarters * 250_000_000))) - expected).abs() < 2e-9
+  }
+}
