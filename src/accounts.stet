@@ -1,14 +1,19 @@
 // Accounts and their sessions.
 import server/auth
-import server/http { Anyone, NoLimit, Request, Response }
+import server/http { Anyone, NoLimit, Request, Response, SignedIn }
 import server/members
 import server/members_sql
 import server/verbs { Verbs }
 import ./database { accounts }
 
 pub fn add_routes(edit router: http.Router<Text>) {
-  // This hashes a password, so it gets a longer time limit. server/members limits its rate.
-  router.with(members.slow, group => { group.write("POST /join", join) })
+  router.write("POST /logout", log_out)
+
+  // These hash a password, so they get a longer time limit. server/members limits their rates.
+  router.with(members.slow, group => {
+    group.write("POST /join", join)
+    group.write("POST /login", log_in)
+  })
 }
 
 pub fn identify(request: http.SignInRequest) -> auth.SignIn<Text> {
@@ -17,4 +22,12 @@ pub fn identify(request: http.SignInRequest) -> auth.SignIn<Text> {
 
 fn join(_: Anyone<NoLimit>, request: Request) -> Response {
   members.sign_up_by_name(request, accounts)
+}
+
+fn log_in(_: Anyone<NoLimit>, request: Request) -> Response {
+  members.log_in_by_name(request, accounts)
+}
+
+fn log_out(caller: SignedIn<Text>, request: Request) -> Response {
+  members.log_out(request, caller, accounts)
 }

@@ -15,3 +15,10 @@ pub fn login(name: Str) -> Text {
 pub fn join(name: Str) -> TestClient {
   as_user(name).with_login(anonymous().post("/join", login(name)))
 }
+
+pub const new_project: Str = `{"name":"Alps","training_years":{"first":1981,"last":2010}}`
+
+// Returns the project's path.
+pub fn add_project(owner: TestClient) -> Text {
+  "/projects/{owner.post("/projects", new_project).text_at("id")}"
+}

@@ -1,0 +1,60 @@
+// Who may reach which rows. Each project is a tenant, and a statement takes each table from one of
+// these functions, so a handler can't forget the project's condition or the caller's role.
+
+import json { Json }
+import sql { Row }
+import server/db { Tx }
+import server/http { SignedIn }
+import server/owned
+import server/row_ids
+import server/tables { Admits, OfTenant }
+import server/verbs
+
+// ## Callers
+
+pub type Role = viewer | editor | owner
+pub Role is Json
+pub Role is Row
+
+data Membership is Row { role: Role }
+type Seats = tables.Seats<Membership>
+
+data InProject { project: Text }
+
+// A member of the project in the path. Anyone else gets 404, as if it didn't exist. In a change,
+// admitting them also locks the project, so its writes take turns.
+pub check Member { project: owned.Tenant, role: Role }
+
+pub Member is verbs.Caller<Text> {
+  checks = ["member"]
+
+  fn admit(take by: SignedIn<Text>, given: InProject, edit tx: Tx) -> Member {
+    (project, membership) = Seats.admit_in(edit tx, by.owner(), given.project)
+    Member { project, role: membership.role }
+  }
+}
+
+// ## Projects
+
+pub type Projects {}
+
+Projects is tables.OfTenant {
+  name = "project"
+  tenant_column = "id"
+}
+
+pub Projects is row_ids.Table {
+  Key = Text
+  fn column() -> row_ids.Column { Projects.whole().ids_in("id") }
+}
+
+// Makes a tenant that the caller owns, and returns the place for its row.
+pub fn new_project(edit tx: Tx, caller: SignedIn<Text>) -> sql.Writable<Projects> {
+  Projects.writable(owned.create_tenant(edit tx, caller.owner(), Role.owner.name))
+}
+
+pub fn projects_of(caller: SignedIn<Text>) -> sql.Rows<Projects> {
+  Projects.readable_in(Seats.tenants_of(caller.owner()))
+}
+
+pub fn Member.readable_project(self) -> sql.Rows<Projects> { Projects.readable(@project) }
