@@ -1,10 +1,12 @@
 // Who may reach which rows. Each project is a tenant, and a statement takes each table from one of
 // these functions, so a handler can't forget the project's condition or the caller's role.
 
+import error
 import json { Json }
 import sql { Row }
 import server/db { Tx }
 import server/http { SignedIn }
+import server/members_sql
 import server/owned
 import server/row_ids
 import server/tables { Admits, OfTenant }
@@ -23,15 +25,19 @@ data InProject { project: Text }
 
 // A member of the project in the path. Anyone else gets 404, as if it didn't exist. In a change,
 // admitting them also locks the project, so its writes take turns.
-pub check Member { project: owned.Tenant, role: Role }
+pub check Member { id: Text, project: owned.Tenant, role: Role }
 
 pub Member is verbs.Caller<Text> {
   checks = ["member"]
 
   fn admit(take by: SignedIn<Text>, given: InProject, edit tx: Tx) -> Member {
     (project, membership) = Seats.admit_in(edit tx, by.owner(), given.project)
-    Member { project, role: membership.role }
+    Member { id: by.id, project, role: membership.role }
   }
+}
+
+fn Member.check_is_owner(self) {
+  if @role is not :owner { fail error.forbidden() }
 }
 
 // ## Projects
@@ -58,3 +64,35 @@ pub fn projects_of(caller: SignedIn<Text>) -> sql.Rows<Projects> {
 }
 
 pub fn Member.readable_project(self) -> sql.Rows<Projects> { Projects.readable(@project) }
+
+// The project's other rows go with it, by their foreign keys.
+pub fn Member.delete_project(self, edit tx: Tx) {
+  @check_is_owner()
+  tx.must_change("delete from {Projects.writable(@project)}")
+  members_sql.remove_tenant(edit tx, @project)
+}
+
+// ## Collaborators
+
+pub data Collaborator is Json, Row { id: Text, name: Text, role: Role }
+
+pub fn Member.collaborators(self) -> sql.Rows<Collaborator> {
+  """
+    select account.id, account.name, seat.role from {Seats.readable(@project)} seat
+    join {members_sql.member_names()} account on account.id = seat.who
+    """
+}
+
+pub fn Member.set_role(self, edit tx: Tx, account_id: Str, role: Role) {
+  @check_is_owner()
+  tx.execute("""
+    insert into {Seats.writable(@project)} (who, role) values ({account_id}, {role})
+    on conflict (tenant, who) do update set role = excluded.role
+    """)
+}
+
+// An owner may remove anyone, and anyone may leave.
+pub fn Member.remove(self, edit tx: Tx, account_id: Str) {
+  if account_id != @id { @check_is_owner() }
+  tx.must_change("delete from {Seats.writable(@project)} where who = {account_id}")
+}

@@ -1,5 +1,6 @@
 // The tables, and how accounts are kept.
 import server/db
+import server/db_rules
 import server/idempotency_sql
 import server/members_sql
 import server/owned
@@ -28,6 +29,12 @@ pub Migrations is db.Schema {
           last_year integer not null check (first_year <= last_year),
           created_by text not null)
         """,
+    ),
+    db_rules.always(
+      "project_has_owner",
+      "project",
+      "exists (select 1 from st_seat where tenant = project.id and role = 'owner')",
+      message: "A project needs an owner.",
     ),
   ]
 }

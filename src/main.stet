@@ -11,12 +11,14 @@ import server/http
 import server/session
 import server/session_sql
 import ./accounts
+import ./collaborators
 import ./database
 import ./projects
 
 fn add_routes(edit router: http.Router<Text>) {
   accounts.add_routes(edit router)
   projects.add_routes(edit router)
+  collaborators.add_routes(edit router)
   router.health("/healthz", () => true)
 }
 

@@ -15,6 +15,7 @@ pub fn add_routes(edit router: http.Router<Text>) {
   router.change("POST /projects", add_project)
   router.read("GET /projects", list_projects)
   router.query("GET /projects/:project", show_project)
+  router.change("DELETE /projects/:project", delete_project)
 }
 
 const max_projects_per_creator = 100
@@ -46,3 +47,5 @@ fn list_projects(caller: SignedIn<Text>, paging: owned.Wanted<100>) -> Page<Proj
 fn show_project(member: Member, edit tx: Tx) -> Project {
   row.required(tx.one<Project>("select * from {member.readable_project()}"))
 }
+
+fn delete_project(member: Member, edit tx: Tx) { member.delete_project(edit tx) }

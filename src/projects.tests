@@ -30,3 +30,14 @@ test "of two requests for someone's last project, one is refused" {
     expect statuses.sorted() == [201, 409]
   })
 }
+
+test "only an owner deletes a project" {
+  with_server(() => {
+    (ann, bo) = (join("ann"), join("bo"))
+    project = scenes.add_project(ann)
+    expect scenes.set_role(ann, project, "bo", "editor").status() == 204
+    expect bo.delete(project).status() == 403
+    expect ann.delete(project).status() == 204
+    expect ann.get(project).status() == 404 and bo.get("/projects").int_at("items.size") == 0
+  })
+}

@@ -1,7 +1,7 @@
 // Helpers for the tests that run the real server beside an empty database.
 import json
 import server/db { Schema }
-import server/scenarios { TestClient, anonymous, as_user }
+import server/scenarios { Reply, TestClient, anonymous, as_user }
 import server/test_db
 import ./database
 import ./main
@@ -21,4 +21,13 @@ pub const new_project: Str = `{"name":"Alps","training_years":{"first":1981,"las
 // Returns the project's path.
 pub fn add_project(owner: TestClient) -> Text {
   "/projects/{owner.post("/projects", new_project).text_at("id")}"
+}
+
+pub fn set_role(owner: TestClient, project: Str, name: Str, role: Str) -> Reply {
+  owner.post("{project}/members", json.object().put("name", name).put("role", role).finish())
+}
+
+// Returns the path of the collaborator at this place in the project's list.
+pub fn member_path(client: TestClient, project: Str, at: Int) -> Text {
+  "{project}/members/{client.get("{project}/members").text_at("items.{at}.id")}"
 }
