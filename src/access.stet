@@ -40,6 +40,20 @@ fn Member.check_is_owner(self) {
   if @role is not :owner { fail error.forbidden() }
 }
 
+// Someone who may change the project's runs and observations. The project is locked until their
+// change commits.
+pub check Uploader { pub readonly project: owned.Tenant }
+
+pub Uploader is verbs.Caller<Text> {
+  checks = ["member", "viewer"]
+
+  fn admit(take by: SignedIn<Text>, given: InProject, edit tx: Tx) -> Uploader {
+    (project, membership) = Seats.admit_in(edit tx, by.owner(), given.project)
+    if membership.role is :viewer { fail error.forbidden() }
+    Uploader { project }
+  }
+}
+
 // ## Projects
 
 pub type Projects {}
@@ -64,6 +78,7 @@ pub fn projects_of(caller: SignedIn<Text>) -> sql.Rows<Projects> {
 }
 
 pub fn Member.readable_project(self) -> sql.Rows<Projects> { Projects.readable(@project) }
+pub fn Uploader.readable_project(self) -> sql.Rows<Projects> { Projects.readable(@project) }
 
 // The project's other rows go with it, by their foreign keys.
 pub fn Member.delete_project(self, edit tx: Tx) {
@@ -96,3 +111,19 @@ pub fn Member.remove(self, edit tx: Tx, account_id: Str) {
   if account_id != @id { @check_is_owner() }
   tx.must_change("delete from {Seats.writable(@project)} where who = {account_id}")
 }
+
+// ## A project's data
+// Only an Uploader or one of the project's jobs has the tenant that a write needs.
+
+pub type Observations {}
+
+Observations is tables.OfTenant {
+  name = "observations"
+  tenant_column = "project"
+}
+
+pub fn observations(project: owned.Tenant) -> sql.Writable<Observations> {
+  Observations.writable(project)
+}
+
+pub fn Member.observations(self) -> sql.Rows<Observations> { Observations.readable(@project) }

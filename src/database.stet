@@ -36,5 +36,17 @@ pub Migrations is db.Schema {
       "exists (select 1 from st_seat where tenant = project.id and role = 'owner')",
       message: "A project needs an owner.",
     ),
+    db.step(
+      "create_observations",
+      """
+        create table observations (
+          project text not null references project on delete cascade,
+          variable text not null,
+          dates text[] not null,
+          amounts numeric[] not null,
+          uploaded_at timestamptz not null default now(),
+          primary key (project, variable))
+        """,
+    ),
   ]
 }

@@ -13,12 +13,14 @@ import server/session_sql
 import ./accounts
 import ./collaborators
 import ./database
+import ./observations
 import ./projects
 
 fn add_routes(edit router: http.Router<Text>) {
   accounts.add_routes(edit router)
   projects.add_routes(edit router)
   collaborators.add_routes(edit router)
+  observations.add_routes(edit router)
   router.health("/healthz", () => true)
 }
 

@@ -8,8 +8,8 @@ import server/owned
 import server/row
 import server/row_ids { Id }
 import server/verbs { Verbs }
-import ./access { Member, Projects }
-import ./calendar { Year, Years }
+import ./access { Member, Projects, Uploader }
+import ./calendar { Years }
 
 pub fn add_routes(edit router: http.Router<Text>) {
   router.change("POST /projects", add_project)
@@ -49,3 +49,7 @@ fn show_project(member: Member, edit tx: Tx) -> Project {
 }
 
 fn delete_project(member: Member, edit tx: Tx) { member.delete_project(edit tx) }
+
+pub fn training_years(uploader: Uploader, edit tx: Tx) -> Years {
+  row.required(tx.one<Years>("select first_year, last_year from {uploader.readable_project()}"))
+}

@@ -31,3 +31,12 @@ pub fn set_role(owner: TestClient, project: Str, name: Str, role: Str) -> Reply 
 pub fn member_path(client: TestClient, project: Str, at: Int) -> Text {
   "{project}/members/{client.get("{project}/members").text_at("items.{at}.id")}"
 }
+
+// Every value is dated the first day of the year.
+pub fn series_in(year: Int, values: [F64]) -> Text {
+  json.object().put("dates", values.map(_ => "{year}-01-01")).put("values", values).finish()
+}
+
+pub fn observe(client: TestClient, project: Str, values: [F64], variable: Str = "tas") -> Reply {
+  client.put("{project}/observations/{variable}", series_in(1990, values))
+}

@@ -1,0 +1,43 @@
+// What was observed in a project's training years, with one series for each variable.
+import error
+import json { Json }
+import sql { Row }
+import server/db { Page, Tx }
+import server/http
+import server/owned
+import server/row
+import server/verbs { Verbs }
+import ./access { Member, Uploader }
+import ./projects
+import ./series { Series, Variable }
+
+pub fn add_routes(edit router: http.Router<Text>) {
+  router.query("GET /projects/:project/observations", list_observations)
+  router.with(series.upload_limits, group => {
+    group.change("PUT /projects/:project/observations/:variable", replace_observations)
+  })
+}
+
+const max_variables_per_project = 1_000
+
+data Summary is Json, Row { variable: Text, samples: Int, uploaded_at: Moment }
+
+fn list_observations(member: Member, edit tx: Tx, paging: owned.Wanted<100>) -> Page<Summary> {
+  summaries: sql.Rows<Summary> =
+    "select variable, cardinality(amounts) as samples, uploaded_at from {member.observations()}"
+  tx.page<Summary>(summaries, "variable", paging.page())
+}
+
+fn replace_observations(uploader: Uploader, edit tx: Tx, variable: Variable, observed: Series) {
+  observed.check_within(projects.training_years(uploader, edit tx), "dates")
+
+  observations = access.observations(uploader.project)
+  tx.execute("delete from {observations} where variable = {variable}")
+  others = row.required(tx.one<Int>("select count(*) from {observations}"))
+  if others >= max_variables_per_project { fail error.conflict(code: "too_many_variables") }
+
+  tx.execute("""
+    insert into {observations} (variable, dates, amounts)
+    values ({variable}, {observed.dates}::text[], {observed.amounts()}::numeric[])
+    """)
+}
