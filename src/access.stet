@@ -127,3 +127,14 @@ pub fn observations(project: owned.Tenant) -> sql.Writable<Observations> {
 }
 
 pub fn Member.observations(self) -> sql.Rows<Observations> { Observations.readable(@project) }
+
+pub type Runs {}
+
+Runs is tables.OfTenant {
+  name = "run"
+  tenant_column = "project"
+  outlives = ["variable"]  // A run may be pushed before its variable has observations.
+}
+
+pub fn runs(project: owned.Tenant) -> sql.Writable<Runs> { Runs.writable(project) }
+pub fn Member.runs(self) -> sql.Rows<Runs> { Runs.readable(@project) }

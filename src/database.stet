@@ -48,5 +48,28 @@ pub Migrations is db.Schema {
           primary key (project, variable))
         """,
     ),
+    // A run's id is random, since a sequence would tell how many runs other projects have.
+    db.step(
+      "create_run",
+      """
+        create table run (
+          project text not null references project on delete cascade,
+          id uuid not null default gen_random_uuid(),
+          model text not null,
+          scenario text not null,
+          variable text not null,
+          realization text not null,
+          first_year integer not null,
+          last_year integer not null check (first_year <= last_year),
+          training_dates text[] not null,
+          training_amounts numeric[] not null,
+          future_dates text[] not null,
+          future_amounts numeric[] not null,
+          created_at timestamptz not null default now(),
+          primary key (project, id),
+          constraint run_registered_once
+            unique (project, variable, model, scenario, realization, first_year, last_year))
+        """,
+    ),
   ]
 }

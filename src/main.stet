@@ -15,12 +15,14 @@ import ./collaborators
 import ./database
 import ./observations
 import ./projects
+import ./runs
 
 fn add_routes(edit router: http.Router<Text>) {
   accounts.add_routes(edit router)
   projects.add_routes(edit router)
   collaborators.add_routes(edit router)
   observations.add_routes(edit router)
+  runs.add_routes(edit router)
   router.health("/healthz", () => true)
 }
 

@@ -40,3 +40,26 @@ pub fn series_in(year: Int, values: [F64]) -> Text {
 pub fn observe(client: TestClient, project: Str, values: [F64], variable: Str = "tas") -> Reply {
   client.put("{project}/observations/{variable}", series_in(1990, values))
 }
+
+pub fn new_run(
+  model: Str,
+  scenario: Str = "ssp245",
+  variable: Str = "tas",
+  training: [F64] = [10, 20, 30],
+  future: [F64] = [25],
+) -> Text {
+  """
+    \{"model":"{model}","scenario":"{scenario}","variable":"{variable}",
+    "period":\{"first":2041,"last":2070},
+    "training":{series_in(1990, training)},"future":{series_in(2050, future)}}
+    """
+}
+
+pub fn push(client: TestClient, project: Str, runs: [Text]) -> Reply {
+  client.post("{project}/runs", "\{\"runs\":[{runs.join(",")}]}")
+}
+
+// Returns the run's path.
+pub fn add_run(client: TestClient, project: Str, run: Text) -> Text {
+  "{project}/runs/{push(client, project, [run]).text_at("ids.0")}"
+}

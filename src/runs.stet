@@ -1,0 +1,98 @@
+// Registering runs. A run never changes, so to replace one, delete it and push it again.
+import error
+import json { Json }
+import sql { Row }
+import uuid { Uuid }
+import server/db { Tx }
+import server/http { Created }
+import server/row
+import server/verbs { Verbs }
+import ./access { Member, Uploader }
+import ./calendar { Years }
+import ./projects
+import ./series { Series, Variable }
+
+pub fn add_routes(edit router: http.Router<Text>) {
+  router.query("GET /projects/:project/runs/:id", show_run)
+  router.change("DELETE /projects/:project/runs/:id", delete_run)
+  router.with(series.upload_limits, group => {
+    group.change("POST /projects/:project/runs", push_runs)
+  })
+}
+
+const max_runs_per_project = 10_000
+
+type Label = Text where 1 <= it.size <= 100
+
+data NewRun is Json {
+  model: Label,
+  scenario: Label,
+  variable: Variable,
+  realization: Label = "r1",  // Tells apart the runs of one model under one scenario.
+  period: Years,
+  training: Series,
+  future: Series,
+}
+
+type NewRuns = List<NewRun> where 1 <= it.size <= 1_000
+
+data Batch is Json { runs: NewRuns }
+data Pushed is Json { ids: List<Uuid> }
+
+// This is one transaction, so if any run is refused, none is saved.
+fn push_runs(uploader: Uploader, edit tx: Tx, batch: Batch) -> Created<Pushed> {
+  training_years = projects.training_years(uploader, edit tx)
+  for at, new in batch.runs {
+    new.training.check_within(training_years, "runs[{at}].training.dates")
+    new.future.check_within(new.period, "runs[{at}].future.dates")
+  }
+
+  registered = row.required(tx.one<Int>("select count(*) from {access.runs(uploader.project)}"))
+  if registered > max_runs_per_project - batch.runs.size {
+    fail error.conflict(code: "too_many_runs")
+  }
+
+  var ids = List<Uuid>()
+  for at, new in batch.runs {
+    id = insert_run(uploader, edit tx, new)
+      else fail error.conflict("runs[{at}] is already registered", code: "duplicate_run")
+    ids.push(id)
+  }
+
+  Created(Pushed { ids })
+}
+
+// Returns none if the project already has this run.
+fn insert_run(uploader: Uploader, edit tx: Tx, new: NewRun) -> Uuid? {
+  tx.execute_one<Uuid>("""
+    insert into {access.runs(uploader.project)} (
+      model, scenario, variable, realization, first_year, last_year,
+      training_dates, training_amounts, future_dates, future_amounts)
+    values (
+      {new.model}, {new.scenario}, {new.variable}, {new.realization},
+      {new.period.first}, {new.period.last},
+      {new.training.dates}::text[], {new.training.amounts()}::numeric[],
+      {new.future.dates}::text[], {new.future.amounts()}::numeric[])
+    on conflict (project, variable, model, scenario, realization, first_year, last_year) do nothing
+    returning id
+    """)
+}
+
+pub data Run is Json, Row {
+  id: Uuid,
+  project: Text,
+  model: Text,
+  scenario: Text,
+  variable: Text,
+  realization: Text,
+  period: Years,
+  created_at: Moment,
+}
+
+fn show_run(member: Member, edit tx: Tx, id: Uuid) -> Run {
+  error.found(tx.find<Run>(member.runs(), id))
+}
+
+fn delete_run(uploader: Uploader, edit tx: Tx, id: Uuid) {
+  tx.must_change("delete from {access.runs(uploader.project)} where id = {id}")
+}
