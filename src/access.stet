@@ -4,6 +4,7 @@
 import error
 import json { Json }
 import sql { Row }
+import server/auth
 import server/db { Tx }
 import server/http { SignedIn }
 import server/members_sql
@@ -138,3 +139,8 @@ Runs is tables.OfTenant {
 
 pub fn runs(project: owned.Tenant) -> sql.Writable<Runs> { Runs.writable(project) }
 pub fn Member.runs(self) -> sql.Rows<Runs> { Runs.readable(@project) }
+
+// Every project's, for the background work, which is given each run's own project.
+pub fn pending_runs() -> owned.Due<Runs, auth.TenantMarker> {
+  Runs.whole().due_when("status = 'pending'")
+}

@@ -2,6 +2,7 @@
 import server/db
 import server/db_rules
 import server/idempotency_sql
+import server/jobs_sql
 import server/members_sql
 import server/owned
 import server/session_sql
@@ -69,6 +70,23 @@ pub Migrations is db.Schema {
           primary key (project, id),
           constraint run_registered_once
             unique (project, variable, model, scenario, realization, first_year, last_year))
+        """,
+    ),
+    jobs_sql.create_calls_table,
+    // `revision` goes up each time that the run's observations are replaced.
+    db.step(
+      "add_corrections",
+      """
+        alter table run
+          add column status text not null default 'awaiting_observations',
+          add column revision bigint not null default 0,
+          add column model_quantiles numeric[],
+          add column observed_quantiles numeric[],
+          add column corrected_amounts numeric[],
+          add constraint has_results_only_if_corrected check (
+            num_nonnulls(model_quantiles, observed_quantiles, corrected_amounts)
+              = case when status = 'corrected' then 3 else 0 end);
+        create index pending_run on run (project, id) where status = 'pending'
         """,
     ),
   ]

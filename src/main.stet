@@ -12,6 +12,7 @@ import server/session
 import server/session_sql
 import ./accounts
 import ./collaborators
+import ./corrections
 import ./database
 import ./observations
 import ./projects
@@ -23,6 +24,7 @@ fn add_routes(edit router: http.Router<Text>) {
   collaborators.add_routes(edit router)
   observations.add_routes(edit router)
   runs.add_routes(edit router)
+  router.background(corrections.run)
   router.health("/healthz", () => true)
 }
 

@@ -8,6 +8,7 @@ import server/owned
 import server/row
 import server/verbs { Verbs }
 import ./access { Member, Uploader }
+import ./corrections
 import ./projects
 import ./series { Series, Variable }
 
@@ -40,4 +41,5 @@ fn replace_observations(uploader: Uploader, edit tx: Tx, variable: Variable, obs
     insert into {observations} (variable, dates, amounts)
     values ({variable}, {observed.dates}::text[], {observed.amounts()}::numeric[])
     """)
+  corrections.start_over(uploader, edit tx, variable)
 }

@@ -9,6 +9,7 @@ import server/row
 import server/verbs { Verbs }
 import ./access { Member, Uploader }
 import ./calendar { Years }
+import ./corrections { Status }
 import ./projects
 import ./series { Series, Variable }
 
@@ -64,13 +65,14 @@ fn push_runs(uploader: Uploader, edit tx: Tx, batch: Batch) -> Created<Pushed> {
 
 // Returns none if the project already has this run.
 fn insert_run(uploader: Uploader, edit tx: Tx, new: NewRun) -> Uuid? {
+  status = corrections.first_status(uploader, edit tx, new.variable)
   tx.execute_one<Uuid>("""
     insert into {access.runs(uploader.project)} (
-      model, scenario, variable, realization, first_year, last_year,
+      model, scenario, variable, realization, first_year, last_year, status,
       training_dates, training_amounts, future_dates, future_amounts)
     values (
       {new.model}, {new.scenario}, {new.variable}, {new.realization},
-      {new.period.first}, {new.period.last},
+      {new.period.first}, {new.period.last}, {status},
       {new.training.dates}::text[], {new.training.amounts()}::numeric[],
       {new.future.dates}::text[], {new.future.amounts()}::numeric[])
     on conflict (project, variable, model, scenario, realization, first_year, last_year) do nothing
@@ -86,6 +88,7 @@ pub data Run is Json, Row {
   variable: Text,
   realization: Text,
   period: Years,
+  status: Status,
   created_at: Moment,
 }
 

@@ -1,7 +1,7 @@
 // Helpers for the tests that run the real server beside an empty database.
 import json
 import server/db { Schema }
-import server/scenarios { Reply, TestClient, anonymous, as_user }
+import server/scenarios { Reply, TestClient, anonymous, as_user, becomes_true }
 import server/test_db
 import ./database
 import ./main
@@ -62,4 +62,8 @@ pub fn push(client: TestClient, project: Str, runs: [Text]) -> Reply {
 // Returns the run's path.
 pub fn add_run(client: TestClient, project: Str, run: Text) -> Text {
   "{project}/runs/{push(client, project, [run]).text_at("ids.0")}"
+}
+
+pub fn becomes_corrected(client: TestClient, run: Str) -> Bool {
+  becomes_true(2m, () => client.get(run).text_at("status") == "corrected")
 }
