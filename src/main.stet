@@ -16,6 +16,7 @@ import ./corrections
 import ./database
 import ./observations
 import ./projects
+import ./results
 import ./runs
 
 fn add_routes(edit router: http.Router<Text>) {
@@ -24,6 +25,7 @@ fn add_routes(edit router: http.Router<Text>) {
   collaborators.add_routes(edit router)
   observations.add_routes(edit router)
   runs.add_routes(edit router)
+  results.add_routes(edit router)
   router.background(corrections.run)
   router.health("/healthz", () => true)
 }

@@ -1,0 +1,48 @@
+import keys { FakeKeys }
+import server/scenarios
+import ./scenes { add_project, add_run, becomes_corrected, join, new_run, observe, with_server }
+
+with scenarios, Keys, KeyChecks = FakeKeys.with_keys([("DATABASE_URL", "".bytes)])
+
+expect cell(100) == "100" and cell(0) == "0" and cell(-0.000000001) == "-0.000000001"
+
+test "a run's results can be had once it's corrected" {
+  with_server(() => {
+    ann = join("ann")
+    project = add_project(ann)
+    path = add_run(ann, project, new_run("CESM2", future: [35.1, 15, -0.5, 20]))
+    expect ann.get("{path}/corrected.csv").status() == 409
+    expect ann.get("{path}/mapping").status() == 409
+
+    _ = observe(ann, project, [40, 8, 21])
+    expect becomes_corrected(ann, path)
+    sheet = ann.get("{path}/corrected.csv")
+    expect sheet.header("content-type") == sheets.content_type
+    expect sheet.body.lines() == [
+      "date,raw,corrected",
+      "2050-01-01,35.1,45.1",
+      "2050-01-01,15,14.5",
+      "2050-01-01,-0.5,-2.5",
+      "2050-01-01,20,21",
+    ]
+
+    fitted = ann.get("{path}/mapping")
+    expect fitted.int_at("model.size") == 101
+    expect fitted.json_at("model.25") == "15.000000000"
+    expect fitted.json_at("observed.25") == "14.500000000"
+  })
+}
+
+test "tied samples give the same download in any order" {
+  with_server(() => {
+    ann = join("ann")
+    project = add_project(ann)
+    _ = observe(ann, project, [0, 1, 2, 3, 4], "a")
+    _ = observe(ann, project, [3, 0, 4, 2, 1], "b")
+    for (variable, training) in [("a", [0.0, 0, 0, 5, 9]), ("b", [9.0, 0, 5, 0, 0])] {
+      path = add_run(ann, project, new_run("CESM2", "ssp245", variable, training, future: [0]))
+      expect becomes_corrected(ann, path)
+      expect ann.get("{path}/corrected.csv").body == "date,raw,corrected\r\n2050-01-01,0,1\r\n"
+    }
+  })
+}
