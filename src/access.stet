@@ -140,6 +140,10 @@ Runs is tables.OfTenant {
 pub fn runs(project: owned.Tenant) -> sql.Writable<Runs> { Runs.writable(project) }
 pub fn Member.runs(self) -> sql.Rows<Runs> { Runs.readable(@project) }
 
+pub fn runs_of(caller: SignedIn<Text>) -> sql.Rows<Runs> {
+  Runs.readable_in(Seats.tenants_of(caller.owner()))
+}
+
 // Every project's, for the background work, which is given each run's own project.
 pub fn pending_runs() -> owned.Due<Runs, auth.TenantMarker> {
   Runs.whole().due_when("status = 'pending'")

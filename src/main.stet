@@ -11,6 +11,7 @@ import server/http
 import server/session
 import server/session_sql
 import ./accounts
+import ./browse
 import ./collaborators
 import ./corrections
 import ./database
@@ -25,6 +26,7 @@ fn add_routes(edit router: http.Router<Text>) {
   collaborators.add_routes(edit router)
   observations.add_routes(edit router)
   runs.add_routes(edit router)
+  browse.add_routes(edit router)
   results.add_routes(edit router)
   router.background(corrections.run)
   router.health("/healthz", () => true)
