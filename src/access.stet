@@ -4,9 +4,12 @@
 import error
 import json { Json }
 import sql { Row }
+import server/api_keys_sql
 import server/auth
 import server/db { Tx }
 import server/http { SignedIn }
+import server/idempotency_sql
+import server/marks
 import server/members_sql
 import server/owned
 import server/row_ids
@@ -50,8 +53,45 @@ pub Uploader is verbs.Caller<Text> {
 
   fn admit(take by: SignedIn<Text>, given: InProject, edit tx: Tx) -> Uploader {
     (project, membership) = Seats.admit_in(edit tx, by.owner(), given.project)
-    if membership.role is :viewer { fail error.forbidden() }
+    membership.check_may_upload()
     Uploader { project }
+  }
+}
+
+fn Membership.check_may_upload(self) {
+  if @role is :viewer { fail error.forbidden() }
+}
+
+pub const upload_scope: Str = "upload"
+
+// Admits an Uploader on a route that also accepts keys, and gives `save` the body in a transaction.
+// A key's project can't be looked up in one, but each statement checks the membership again.
+pub fn upload<T: http.Input + Copy + Owned>(
+  caller: SignedIn<Text>,
+  request: http.Request,
+  project_id: Str,
+  body: http.Later<T>,
+  save: pure fn(Uploader, edit Tx, T) -> http.Response fails error.Error allowing marks.InTx,
+) -> http.Response {
+  (project, membership) = api_keys_sql.tenant<Membership>(caller, project_id, upload_scope)
+  membership.check_may_upload()
+  uploaded = request.compute(() => body.read())
+  idempotency_sql.write(request, caller, tx => {
+    tx.lock(project)
+    save(Uploader { project }, edit tx, uploaded)
+  })
+}
+
+// An owner of the project, who may manage its upload keys.
+pub check KeyKeeper { pub readonly caller: SignedIn<Text>, pub readonly project: owned.Tenant }
+
+pub KeyKeeper is verbs.Caller<Text> {
+  checks = ["member", "viewer", "editor"]
+
+  fn admit(take by: SignedIn<Text>, given: InProject, edit tx: Tx) -> KeyKeeper {
+    (project, membership) = Seats.admit_in(edit tx, by.owner(), given.project)
+    if membership.role is not :owner { fail error.forbidden() }
+    KeyKeeper { caller: by, project }
   }
 }
 

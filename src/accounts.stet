@@ -1,4 +1,5 @@
 // Accounts and their sessions.
+import server/api_keys_sql
 import server/auth
 import server/http { Anyone, NoLimit, Request, Response, SignedIn }
 import server/members
@@ -16,8 +17,12 @@ pub fn add_routes(edit router: http.Router<Text>) {
   })
 }
 
+// The bearer token is a session's or an upload key. A key only works on routes that accept its
+// kind.
 pub fn identify(request: http.SignInRequest) -> auth.SignIn<Text> {
-  members_sql.identify_caller(request, accounts)
+  by_session = members_sql.identify_caller(request, accounts)
+  if by_session is not :unknown | :bad { return by_session }
+  api_keys_sql.by_api_key(request.bearer(), members_sql.account_of)
 }
 
 fn join(_: Anyone<NoLimit>, request: Request) -> Response {

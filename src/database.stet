@@ -1,4 +1,5 @@
 // The tables, and how accounts are kept.
+import server/api_keys_sql
 import server/db
 import server/db_rules
 import server/idempotency_sql
@@ -89,5 +90,7 @@ pub Migrations is db.Schema {
         create index pending_run on run (project, id) where status = 'pending'
         """,
     ),
+    api_keys_sql.create_table,
+    api_keys_sql.membership_foreign_key,
   ]
 }

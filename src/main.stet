@@ -19,6 +19,7 @@ import ./observations
 import ./projects
 import ./results
 import ./runs
+import ./upload_keys
 
 fn add_routes(edit router: http.Router<Text>) {
   accounts.add_routes(edit router)
@@ -28,6 +29,7 @@ fn add_routes(edit router: http.Router<Text>) {
   runs.add_routes(edit router)
   browse.add_routes(edit router)
   results.add_routes(edit router)
+  upload_keys.add_routes(edit router)
   router.background(corrections.run)
   router.health("/healthz", () => true)
 }

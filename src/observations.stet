@@ -3,7 +3,7 @@ import error
 import json { Json }
 import sql { Row }
 import server/db { Page, Tx }
-import server/http
+import server/http { Later, Request, Response, SignedIn }
 import server/owned
 import server/row
 import server/verbs { Verbs }
@@ -14,8 +14,8 @@ import ./series { Series, Variable }
 
 pub fn add_routes(edit router: http.Router<Text>) {
   router.query("GET /projects/:project/observations", list_observations)
-  router.with(series.upload_limits, group => {
-    group.change("PUT /projects/:project/observations/:variable", replace_observations)
+  router.with(series.upload_options, group => {
+    group.write("PUT /projects/:project/observations/:variable", upload_observations)
   })
 }
 
@@ -27,6 +27,19 @@ fn list_observations(member: Member, edit tx: Tx, paging: owned.Wanted<100>) -> 
   summaries: sql.Rows<Summary> =
     "select variable, cardinality(amounts) as samples, uploaded_at from {member.observations()}"
   tx.page<Summary>(summaries, "variable", paging.page())
+}
+
+fn upload_observations(
+  caller: SignedIn<Text>,
+  request: Request,
+  project: Str,
+  variable: Variable,
+  body: Later<Series>,
+) -> Response {
+  access.upload(caller, request, project, body, (uploader, tx, observed) => {
+    replace_observations(uploader, edit tx, variable, observed)
+    http.empty(204)
+  })
 }
 
 fn replace_observations(uploader: Uploader, edit tx: Tx, variable: Variable, observed: Series) {

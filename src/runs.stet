@@ -4,7 +4,7 @@ import json { Json }
 import sql { Row }
 import uuid { Uuid }
 import server/db { Tx }
-import server/http { Created }
+import server/http { Later, Request, Response, SignedIn }
 import server/row
 import server/verbs { Verbs }
 import ./access { Member, Uploader }
@@ -16,8 +16,8 @@ import ./series { Series, Variable }
 pub fn add_routes(edit router: http.Router<Text>) {
   router.query("GET /projects/:project/runs/:id", show_run)
   router.change("DELETE /projects/:project/runs/:id", delete_run)
-  router.with(series.upload_limits, group => {
-    group.change("POST /projects/:project/runs", push_runs)
+  router.with(series.upload_options, group => {
+    group.write("POST /projects/:project/runs", push_runs)
   })
 }
 
@@ -40,8 +40,20 @@ type NewRuns = List<NewRun> where 1 <= it.size <= 1_000
 data Batch is Json { runs: NewRuns }
 data Pushed is Json { ids: List<Uuid> }
 
+fn push_runs(
+  caller: SignedIn<Text>,
+  request: Request,
+  project: Str,
+  body: Later<Batch>,
+) -> Response {
+  access.upload(caller, request, project, body, (uploader, tx, batch) => {
+    // A repeat is admitted too, and this reply has only ids, so it's safe to send again.
+    http.json(201, json.encode(register(uploader, edit tx, batch))).any_repeat()
+  })
+}
+
 // This is one transaction, so if any run is refused, none is saved.
-fn push_runs(uploader: Uploader, edit tx: Tx, batch: Batch) -> Created<Pushed> {
+fn register(uploader: Uploader, edit tx: Tx, batch: Batch) -> Pushed {
   training_years = projects.training_years(uploader, edit tx)
   for at, new in batch.runs {
     new.training.check_within(training_years, "runs[{at}].training.dates")
@@ -60,7 +72,7 @@ fn push_runs(uploader: Uploader, edit tx: Tx, batch: Batch) -> Created<Pushed> {
     ids.push(id)
   }
 
-  Created(Pushed { ids })
+  Pushed { ids }
 }
 
 // Returns none if the project already has this run.

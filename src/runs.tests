@@ -67,3 +67,14 @@ test "a push that's retried under its key is saved once, even if a reply is lost
     expect saved_runs() == 2
   })
 }
+
+test "someone who has been removed isn't shown a push's reply again" {
+  with_server(() => {
+    (ann, bo) = (join("ann"), join("bo").with_header("idempotency-key", "push 1"))
+    project = add_project(ann)
+    _ = scenes.set_role(ann, project, "bo", "editor")
+    expect push(bo, project, [new_run("CESM2")]).status() == 201
+    _ = ann.delete(scenes.member_path(ann, project, 1))
+    expect push(bo, project, [new_run("CESM2")]).status() == 404
+  })
+}

@@ -8,8 +8,10 @@ import ./main
 
 pub fn with_server(scene: fn()) { test_db.run(main.main, database.Migrations.steps, scene) }
 
+fn password_of(name: Str) -> Text { "{name}'s long password" }
+
 pub fn login(name: Str) -> Text {
-  json.object().put("name", name).put("password", "{name}'s long password").finish()
+  json.object().put("name", name).put("password", password_of(name)).finish()
 }
 
 pub fn join(name: Str) -> TestClient {
@@ -66,4 +68,13 @@ pub fn add_run(client: TestClient, project: Str, run: Text) -> Text {
 
 pub fn becomes_corrected(client: TestClient, run: Str) -> Bool {
   becomes_true(2m, () => client.get(run).text_at("status") == "corrected")
+}
+
+pub fn request_key(client: TestClient, project: Str, name: Str) -> Reply {
+  body = json.object().put("label", "{name}'s script").put("password", password_of(name))
+  client.post("{project}/keys", body.finish())
+}
+
+pub fn script_with(key: Reply) -> TestClient {
+  as_user("script {key.text_at("id")}").with_header("authorization", "Bearer {key.text_at("key")}")
 }

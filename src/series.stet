@@ -5,8 +5,13 @@ import server/http
 import ./calendar { Day, Years }
 import ./mapping { Amount, Samples, Value }
 
-// The limits of a route that takes series.
-pub const upload_limits = http.Options { max_body: 32 << 20, cpu: 10s, memory: 512 << 20 }
+// For the routes that take series, which are the only ones that accept an upload key.
+pub const upload_options = http.Options {
+  caller_kinds: ["_", "scoped"],
+  max_body: 32 << 20,
+  cpu: 10s,
+  memory: 512 << 20,
+}
 
 const name_letters = ascii_set_where(c => c is 'a'..='z' | 'A'..='Z' | '0'..='9' | '_' | '-')
 
