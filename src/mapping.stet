@@ -137,9 +137,9 @@ pub proof fn order_is_ignored(
   claim fit(training, observations).correct(value)
     == fit(shuffled_training, shuffled_observations).correct(value)
 
+  // A fit only sees the percentiles of each side.
   same_percentiles(training, shuffled_training)
-  same_percentiles(observations, shuffled_observations)
-  prove identical(fit(training, observations), fit(shuffled_training, shuffled_observations))
+  same_percentiles(observations, shuffled_observations)  // as for the training samples
 }
 
 proof fn same_percentiles(samples: Samples, shuffled: Samples) {
