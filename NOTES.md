@@ -21,3 +21,21 @@
 6. A run that has observations always gets corrected, and never shows a correction from
    observations that have since been replaced.
 7. A bulk upload is saved whole or not at all.
+
+## Other rules
+- Anyone may join, and an owner may add any account to a project without asking its holder.
+- A project's name and training years can't be changed, and its last owner can't leave or step down.
+- Observations and a run's training values have to be dated in the training years, and its future
+  values in its period. The two training series needn't have the same dates or length.
+- Dates may come in any order and may repeat, and a download keeps the order of the upload.
+  February may have 30 days, as it does in a model's 360-day calendar.
+- A value has to be within a billion of zero. A null, or a fill value such as 1e20, is refused, so
+  leave missing days out.
+- A variable is named by up to 100 letters, digits, underscores and hyphens, and its case matters.
+  A model, a scenario and a realization each have up to 100 bytes.
+- Pushing a run whose model, scenario, variable, realization and period are already registered gets
+  409. To replace it, delete it first.
+- A key stops working when its creator leaves the project, and is refused while they're a viewer.
+- An upload has at most 32 MiB and 1,000 runs, and a series has 1 to 200,000 values.
+- A project has at most 10,000 runs and 1,000 observed variables. Someone who is in 100 projects
+  that they created can't create another.

@@ -1,3 +1,117 @@
 # Ensemble Bias Correction
 
-An HTTP service on Postgres that corrects the bias of climate ensemble runs by quantile mapping.
+An HTTP service on Postgres that corrects the bias of climate ensemble runs. A project uploads the
+observations for its training years and registers its runs. In the background, the service fits a
+quantile mapping for each run and corrects its future values, which members download as CSV.
+
+## Running it
+
+    stet build
+    DATABASE_URL=postgres://user:password@localhost/ensemble tmp/main
+
+It needs Postgres 14 or later, creates its own tables, and listens on 127.0.0.1:8080. `HOST` and
+`PORT` change that, and `HOSTS` lists the names that it answers to. Several copies can share a
+database. To try it on a development database, run `sh kit/bin/with-database tmp/main`.
+
+## An example
+
+```sh
+api() { path=$1; shift; curl -sS "127.0.0.1:8080$path" -H "content-type: application/json" "$@"; }
+field() { python3 -c "import json, sys; print(json.load(sys.stdin)$1)"; }
+
+ann="authorization: Bearer $(api /join -d '{"name": "ann", "password": "a long password"}' | field '["token"]')"
+project=/projects/$(api /projects -H "$ann" \
+  -d '{"name": "Alps", "training_years": {"first": 1981, "last": 2010}}' | field '["id"]')
+script="authorization: Bearer $(api $project/keys -H "$ann" \
+  -d '{"label": "cluster", "password": "a long password"}' | field '["key"]')"
+
+api $project/observations/tas -X PUT -H "$script" \
+  -d '{"dates": ["1990-01-01", "1990-01-02", "1990-01-03"], "values": [8, 21, 40]}'
+run=$(api $project/runs -H "$script" -d '{"runs": [{
+  "model": "CESM2", "scenario": "ssp245", "variable": "tas", "period": {"first": 2041, "last": 2070},
+  "training": {"dates": ["1990-01-01", "1990-01-02", "1990-01-03"], "values": [10, 20, 30]},
+  "future": {"dates": ["2050-01-01", "2050-01-02"], "values": [15, 35.1]}}]}' | field '["ids"][0]')
+
+sleep 2
+api /runs -H "$ann" -G --data-urlencode 'filter=status = "corrected"' -d sort=scenario,-model
+api $project/runs/$run/corrected.csv -H "$ann"
+```
+
+The last command prints:
+
+    date,raw,corrected
+    2050-01-01,15,14.5
+    2050-01-02,35.1,45.1
+
+## How a value is corrected
+
+The mapping pairs the percentiles, 0 to 100, of the run's training values with those of the
+observations. Each is interpolated between the two nearest ranks, as NumPy and R do by default. One
+mapping serves all seasons.
+
+| A value that is | Becomes |
+|-|-|
+| Between two of the model's percentiles | The same part of the way between the two observed ones |
+| Equal to one or more of them | The observed one in the middle of those, or the lower of the two in the middle |
+| Above the training maximum | Itself, plus the observed maximum less the training maximum |
+| Below the training minimum | Itself, plus the observed minimum less the training minimum |
+
+Uploaded values are read as 64-bit floats and rounded to nine decimal places, so send small
+quantities in a larger unit, such as mm/day. From there the arithmetic is decimal: an offset is
+exact, and an interpolation is rounded down at the ninth place.
+
+## Routes
+
+`P` stands for `/projects/:project`. A role includes those before it: viewer, editor, owner. Whoever
+isn't in a project gets 404 from its routes.
+
+| Route | Who | What it does |
+|-|-|-|
+| `POST /join`, `POST /login` | anyone | Takes `name` and `password`, and returns a bearer `token` |
+| `POST /logout` | signed in | Ends the session |
+| `POST /projects`, `GET /projects` | signed in | Creates a project that you own, or lists yours |
+| `GET /runs` | signed in | Browses the runs of all your projects |
+| `GET P`, `GET P/members`, `GET P/observations` | viewer | Shows the project, its members or its observed variables |
+| `GET P/runs`, `GET P/runs/:id` | viewer | Browses its runs, or shows one |
+| `GET P/runs/:id/corrected.csv`, `GET P/runs/:id/mapping` | viewer | The corrected series, or the percentiles. 409 until it's corrected |
+| `PUT P/observations/:variable` | editor, key | Replaces a variable's observations, and corrects its runs again |
+| `POST P/runs` | editor, key | Registers a batch of runs, all or none, and returns their `ids` |
+| `DELETE P/runs/:id` | editor | Deletes a run |
+| `POST P/members` | owner | Gives the account with this `name` this `role` |
+| `DELETE P/members/:id` | owner, or that member | Removes a member |
+| `POST P/keys`, `GET P/keys`, `DELETE P/keys/:id` | owner | Creates, lists or revokes upload keys |
+| `DELETE P` | owner | Deletes the project and everything in it |
+| `GET /healthz` | anyone | Says whether the server is ready |
+
+A run's `status` is `awaiting_observations`, `pending` or `corrected`. To tell apart one model's runs
+under one scenario, give each a `realization`, which is `r1` by default.
+
+Browsing takes a `filter`, such as `model in ("CESM2", "MIROC6") and status != "corrected"`, and a
+`sort`, where a minus means descending. Both can use `id`, `project`, `model`, `scenario`, `variable`,
+`realization`, `first_year`, `last_year`, `status` and `created_at`. The reply's `total` counts all
+the matches. Every list takes a `limit` of up to 100, and as `after`, the previous page's `next`.
+
+A script that may retry an upload should send an `idempotency-key` header, so that a repeat gets the
+first reply.
+
+## What's proved and what's tested
+
+Proved, for every input:
+- Under one mapping, a larger value is never corrected to less than a smaller one.
+- A value above the training maximum, or below the minimum, gets exactly that end's offset, and the
+  ends of a fitted mapping are the true minimums and maximums of the samples.
+- Reordering the training values or the observations changes no corrected value, with or without ties.
+- A value inside the training range is corrected to one inside the observed range.
+- The background work computes one result for each future value, in order, by the mapping that it
+  fitted from the samples it was given.
+
+Only tested:
+- Which percentile a tie gets, and the values in between the ends, against a plain version in floats.
+- Reading and rounding uploads, loading a run's samples, saving its results and writing the CSV.
+- That nobody is shown or counted a run from another project, and that a key only uploads to its
+  own. Every route is tried as a stranger and as someone who has been removed.
+- That a batch is saved whole, and that a run ends up corrected from the latest observations,
+  through races, crashes and lost replies.
+
+Checked by the database on every write: a project has an owner, no run is registered twice, and a
+run has results only while its status is `corrected`.
