@@ -102,11 +102,14 @@ Proved, for every input:
   ends of a fitted mapping are the true minimums and maximums of the samples.
 - Reordering the training values or the observations changes no corrected value, with or without ties.
 - A value inside the training range is corrected to one inside the observed range.
+- Each of the 101 percentiles, the one that a tie gets, and each value between two percentiles is
+  just as "How a value is corrected" says, to the last decimal place.
+- If a run's training values are the observations plus a constant, exactly that constant is taken
+  from every value. So a model with no bias is left as it is.
 - The background work computes one result for each future value, in order, by the mapping that it
-  fitted from the samples it was given.
+  fitted from the samples it was given, and returns that same mapping.
 
 Only tested:
-- Which percentile a tie gets, and the values in between the ends, against a plain version in floats.
 - Reading and rounding uploads, loading a run's samples, saving its results and writing the CSV.
 - That nobody is shown or counted a run from another project, and that a key only uploads to its
   own. Every route is tried as a stranger and as someone who has been removed.

@@ -77,6 +77,8 @@ fn read_inputs(project: Tenant, edit tx: Tx, pending: PendingRun, _was_cut_short
 }
 
 fn correct(inputs: Inputs) -> Correction {
+  claim result.revision == inputs.revision
+  claim result.quantiles == mapping.fit(inputs.training, inputs.observed).quantiles
   claim result.amounts.size == inputs.future.size
   claim every at in 0..inputs.future.size {
     result.amounts[at] == mapping.fit(inputs.training, inputs.observed).correct(inputs.future[at])

@@ -32,6 +32,17 @@ pub fn Mapping.correct(self, value: Value) -> Amount {
   // Inside the training range, it never gives an extreme that wasn't observed.
   claim if lowest.model <= value <= highest.model { lowest.observed <= result <= highest.observed }
 
+  // In the list, the quantiles that equal the value come straight after the lower ones.
+  spec lower = @quantiles.count(quantile => quantile.model < value)
+  spec tied = @quantiles.count(quantile => quantile.model == value)
+  claim if tied > 0 { result == @quantiles[lower + (tied - 1) / 2].observed }
+
+  claim every at in 1..@quantiles.size {
+    if @quantiles[at - 1].model < value < @quantiles[at].model {
+      is_on_line(value, result, @quantiles[at - 1], @quantiles[at])
+    }
+  }
+
   // The quantiles from `first_tied` up to `first_above` equal the value.
   first_tied = @quantiles.partition_point(quantile => quantile.model < value)
   first_above = @quantiles.partition_point(quantile => quantile.model <= value)
@@ -45,6 +56,14 @@ pub fn Mapping.correct(self, value: Value) -> Amount {
   (below, above) = (@quantiles[first_above - 1], @quantiles[first_above])
   part = (value - below.model).units
   interpolate(below.observed, above.observed, part, whole: (above.model - below.model).units)
+}
+
+// Whether `corrected` is the height at `value` of the line through two quantiles, rounded down.
+spec fn is_on_line(value: Value, corrected: Amount, below: Quantile, above: Quantile) -> Bool {
+  width = above.model.units - below.model.units
+  height = above.observed.units - below.observed.units
+  rise = corrected.units - below.observed.units
+  rise * width <= height * (value.units - below.model.units) < (rise + 1) * width
 }
 
 // Returns the value that is `part / whole` of the way from `low` to `high`, rounded down.
@@ -71,6 +90,11 @@ pub fn fit(training: Samples, observations: Samples) -> Mapping {
   spec highest = result.quantiles[result.quantiles.size - 1]
   claim is_minimum(lowest.model, training) and is_minimum(lowest.observed, observations)
   claim is_maximum(highest.model, training) and is_maximum(highest.observed, observations)
+  claim result.quantiles.size == 101
+  claim every percent, quantile in result.quantiles {
+    is_percentile(quantile.model, training, percent)
+      and is_percentile(quantile.observed, observations, percent)
+  }
 
   (model, observed) = (percentiles(training), percentiles(observations))
   Mapping {
@@ -81,6 +105,7 @@ pub fn fit(training: Samples, observations: Samples) -> Mapping {
 fn percentiles(samples: Samples) -> List<Value> {
   claim result.size == 101 and result.is_sorted()
   claim is_minimum(result[0], samples) and is_maximum(result[100], samples)
+  claim every percent, value in result { is_percentile(value, samples, percent) }
 
   sorted = samples.sorted()
   prove every percent in 1..101 {
@@ -98,6 +123,16 @@ spec fn is_minimum(value: Value, samples: [Value]) -> Bool {
 
 spec fn is_maximum(value: Value, samples: [Value]) -> Bool {
   samples.has(value) and every sample in samples { sample <= value }
+}
+
+// Whether `value` is the mean of the two ranks nearest to this percent, each weighted by how near
+// it is, and rounded down.
+spec fn is_percentile(value: Value, samples: Samples, percent: Int) -> Bool {
+  ranked = samples.sorted()
+  position = (ranked.size - 1) * percent
+  (low, high) = (ranked[position / 100], ranked[(position + 99) / 100])
+  weight = position % 100
+  value.units * 100 <= low.units * (100 - weight) + high.units * weight < (value.units + 1) * 100
 }
 
 // Interpolates between the two nearest ranks, as NumPy and R do by default.
@@ -147,4 +182,27 @@ proof fn same_percentiles(samples: Samples, shuffled: Samples) {
   claim percentiles(samples) == percentiles(shuffled)
 
   prove samples.sorted() == shuffled.sorted()
+}
+
+// If a model's samples are the observed ones plus a constant, just that is taken away from every
+// value, whatever the ties. So a model with no bias is left as it is.
+pub proof fn constant_bias_is_removed(
+  training: Samples,
+  observations: Samples,
+  bias: Amount,
+  value: Value,
+) {
+  require training.size == observations.size
+  require every at in 0..training.size { training.sorted()[at] - observations.sorted()[at] == bias }
+
+  claim value - fit(training, observations).correct(value) == bias
+
+  mapping = fit(training, observations)
+  prove every quantile in mapping.quantiles { quantile.model - quantile.observed == bias }
+  constant_offset(mapping, bias, value)
+}
+
+proof fn constant_offset(mapping: Mapping, bias: Amount, value: Value) {
+  require every quantile in mapping.quantiles { quantile.model - quantile.observed == bias }
+  claim value - mapping.correct(value) == bias
 }
