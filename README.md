@@ -110,7 +110,9 @@ Proved, for every input:
   fitted from the samples it was given, and returns that same mapping.
 
 Only tested:
-- Reading and rounding uploads, loading a run's samples, saving its results and writing the CSV.
+- Reading and rounding uploads, loading a run's samples, saving its results and writing the CSV,
+  where each date stays with its own values, in the order of the upload. A download of 200,000
+  values is compared with a plain version in exact fractions.
 - That nobody is shown or counted a run from another project, and that a key only uploads to its
   own. Every route is tried as a stranger and as someone who has been removed.
 - That a batch is saved whole, and that a run ends up corrected from the latest observations,

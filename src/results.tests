@@ -46,3 +46,46 @@ test "tied samples give the same download in any order" {
     }
   })
 }
+
+test "each date stays with its own values, in the order of the upload" {
+  with_server(() => {
+    ann = join("ann")
+    project = add_project(ann)
+    _ = observe(ann, project, [8, 21, 40])
+
+    // No column is in order, and a date, a value and a whole row are each repeated.
+    dates: List<Text> = [
+      "2060-07-04", "2041-02-30", "2070-12-31", "2041-02-30", "2060-07-04", "2050-01-01",
+    ]
+    values: List<F64> = [15, 35.1, -0.5, 20, 15, 35.1]
+    runs = [
+      ("A", scenes.series(dates, values)),
+      ("B", scenes.series(dates, values.reversed())),
+    ].map(((model, future)) => new_run(model).replace(scenes.series_in(2050, [25]), future))
+    pushed = scenes.push(ann, project, runs)
+    paths = [0, 1].map(at => "{project}/runs/{pushed.text_at("ids.{at}")}")
+
+    expect paths.all(path => becomes_corrected(ann, path))
+    expect ann.get("{paths[0]}/corrected.csv").body.lines() == [
+      "date,raw,corrected",
+      "2060-07-04,15,14.5",
+      "2041-02-30,35.1,45.1",
+      "2070-12-31,-0.5,-2.5",
+      "2041-02-30,20,21",
+      "2060-07-04,15,14.5",
+      "2050-01-01,35.1,45.1",
+    ]
+
+    _ = observe(ann, project, [11, 21, 31])
+    expect becomes_corrected(ann, paths[1])
+    expect ann.get("{paths[1]}/corrected.csv").body.lines() == [
+      "date,raw,corrected",
+      "2060-07-04,35.1,36.1",
+      "2041-02-30,15,16",
+      "2070-12-31,20,21",
+      "2041-02-30,-0.5,0.5",
+      "2060-07-04,35.1,36.1",
+      "2050-01-01,15,16",
+    ]
+  })
+}

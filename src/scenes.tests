@@ -34,9 +34,13 @@ pub fn member_path(client: TestClient, project: Str, at: Int) -> Text {
   "{project}/members/{client.get("{project}/members").text_at("items.{at}.id")}"
 }
 
+pub fn series(dates: [Text], values: [F64]) -> Text {
+  json.object().put("dates", dates).put("values", values).finish()
+}
+
 // Every value is dated the first day of the year.
 pub fn series_in(year: Int, values: [F64]) -> Text {
-  json.object().put("dates", values.map(_ => "{year}-01-01")).put("values", values).finish()
+  series(values.map(_ => "{year}-01-01"), values)
 }
 
 pub fn observe(client: TestClient, project: Str, values: [F64], variable: Str = "tas") -> Reply {

@@ -2,6 +2,7 @@
 """Sends the largest series, batch and project through the built server, and checks the results."""
 import csv
 import json
+import math
 import os
 import random
 import subprocess
@@ -10,6 +11,7 @@ import urllib.error
 import urllib.parse
 import urllib.request
 from decimal import Decimal
+from fractions import Fraction
 
 MAX_BODY = 32 << 20
 MAX_VALUES = 200_000
@@ -51,15 +53,18 @@ def add_project():
     return "/projects/" + call("POST", "/projects", body, 201)["id"]
 
 
-def series(year, values):
-    return {"dates": [f"{year}-02-30"] * len(values), "values": values}
+def series(first_year, values):
+    """Dates the values at random, in 30 years of a 360-day calendar."""
+    days = (random.randrange(30 * 360) for _ in values)
+    dates = [f"{first_year + day // 360}-{day // 30 % 12 + 1:02}-{day % 30 + 1:02}" for day in days]
+    return {"dates": dates, "values": values}
 
 
 def run(model, training, future):
     return {
         "model": model, "scenario": "ssp245", "variable": "pr",
         "period": {"first": 2041, "last": 2070},
-        "training": series(1990, training), "future": series(2050, future),
+        "training": series(1981, training), "future": series(2041, future),
     }
 
 
@@ -72,11 +77,42 @@ def count(project, condition):
     return call("GET", f"{project}/runs?filter={urllib.parse.quote(condition)}")["total"]
 
 
+def download(project, id):
+    rows = csv.DictReader(call("GET", f"{project}/runs/{id}/corrected.csv").splitlines())
+    return [(row["date"], Decimal(row["raw"]), Decimal(row["corrected"])) for row in rows]
+
+
+def rounded_down(number):
+    return Fraction(math.floor(number * 10**9), 10**9)
+
+
+def plain_percentiles(samples):
+    ranked = sorted(samples)
+    for percent in range(101):
+        position = Fraction((len(ranked) - 1) * percent, 100)
+        low, high = (Fraction(str(ranked[near(position)])) for near in (math.floor, math.ceil))
+        yield rounded_down(low + (high - low) * (position % 1))
+
+
+def plain_correction(model, observed, value):
+    """The table in README.md, in exact fractions."""
+    tied = [at for at in range(101) if model[at] == value]
+    if tied:
+        return observed[tied[(len(tied) - 1) // 2]]
+    if value < model[0]:
+        return value + observed[0] - model[0]
+    if value > model[100]:
+        return value + observed[100] - model[100]
+    above = next(at for at in range(101) if model[at] > value)
+    part = (value - model[above - 1]) / (model[above] - model[above - 1])
+    return rounded_down(observed[above - 1] + part * (observed[above] - observed[above - 1]))
+
+
 def check_largest_batch():
     project = add_project()
     observed, training = rainfall(0.4, 8), rainfall(0.7, 3)
     future = rainfall(0.7, 5)[2:] + [-1e9, 1e9]
-    call("PUT", f"{project}/observations/pr", series(1990, observed), 204)
+    call("PUT", f"{project}/observations/pr", series(1981, observed), 204)
 
     runs = [run(f"M{n}", random.sample(training, MAX_VALUES), future) for n in range(4)]
     runs.append(run("filler", training, future[:150_000]))
@@ -84,11 +120,16 @@ def check_largest_batch():
     ids = call("POST", f"{project}/runs", {"runs": runs}, 201)["ids"]
     wait_for(lambda: count(project, "status = 'corrected'") == len(runs))
 
-    sheets = [call("GET", f"{project}/runs/{id}/corrected.csv") for id in ids[:2]]
-    assert sheets[0] == sheets[1], "the order of the samples changed the result"
-    rows = csv.DictReader(sheets[0].splitlines())
-    pairs = [(Decimal(row["raw"]), Decimal(row["corrected"])) for row in rows]
+    sheets = [download(project, id) for id in ids[:2]]
+    for sent, sheet in zip(runs, sheets):
+        assert [date for date, _, _ in sheet] == sent["future"]["dates"], "a date left its value"
+    pairs, reordered = ([(raw, corrected) for _, raw, corrected in sheet] for sheet in sheets)
+    assert pairs == reordered, "the order of the samples changed the result"
     assert [float(raw) for raw, _ in pairs] == future
+
+    percentiles = [list(plain_percentiles(samples)) for samples in (training, observed)]
+    for raw, corrected in set(pairs):
+        assert Fraction(corrected) == plain_correction(*percentiles, Fraction(raw)), (raw, corrected)
 
     pairs.sort()
     assert all(a[1] <= b[1] for a, b in zip(pairs, pairs[1:])), "the output decreased"
@@ -108,7 +149,7 @@ def check_fullest_project():
     assert count(project, "true") == 10_000
 
     # It can be deleted while its runs are being corrected.
-    call("PUT", f"{project}/observations/pr", series(1990, [2, 3]), 204)
+    call("PUT", f"{project}/observations/pr", series(1981, [2, 3]), 204)
     wait_for(lambda: count(project, "status = 'corrected'") >= 100)
     call("DELETE", project, status=204)
 
