@@ -13,6 +13,9 @@ It needs Postgres 14 or later, creates its own tables, and listens on 127.0.0.1:
 `PORT` change that, and `HOSTS` lists the names that it answers to. Several copies can share a
 database. To try it on a development database, run `sh kit/bin/with-database tmp/main`.
 
+To upgrade from a build that's older than the migration `add_corrected_from`, stop its copies first.
+The database refuses their corrections after that, and they won't start again.
+
 ## An example
 
 ```sh
@@ -118,5 +121,8 @@ Only tested:
 - That a batch is saved whole, and that a run ends up corrected from the latest observations,
   through races, crashes and lost replies.
 
-Checked by the database on every write: a project has an owner, no run is registered twice, and a
-run has results only while its status is `corrected`.
+Checked by the database at every commit, whichever route, job or other program made it:
+- A project has an owner, and no run is registered twice.
+- A run has results only while its status is `corrected`, and they name the upload of observations
+  that they were made from. That has to be its variable's current upload, whose values can't be edited.
+- A run is `awaiting_observations` just when its variable has none.

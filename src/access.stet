@@ -175,6 +175,9 @@ Runs is tables.OfTenant {
   name = "run"
   tenant_column = "project"
   outlives = ["variable"]  // A run may be pushed before its variable has observations.
+
+  // A correction is made from these, and is only made again when the observations are replaced.
+  fixed = ["variable", "training_amounts", "future_dates", "future_amounts"]
 }
 
 pub fn runs(project: owned.Tenant) -> sql.Writable<Runs> { Runs.writable(project) }

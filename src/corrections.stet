@@ -1,7 +1,8 @@
 // Fits and applies each run's mapping in the background.
 //
 // An Uploader holds the project's lock, so a run and its observations can't miss each other: the
-// one that commits second makes the run pending.
+// one that commits second makes the run pending. The database refuses a change that forgets to, or
+// that saves a correction from any but the current observations.
 import cores
 import error
 import json { Json }
@@ -30,7 +31,7 @@ pub fn first_status(uploader: Uploader, edit tx: Tx, variable: Str) -> Status {
 pub fn start_over(uploader: Uploader, edit tx: Tx, variable: Str) {
   tx.execute("""
     update {access.runs(uploader.project)}
-    set status = 'pending', revision = revision + 1,
+    set status = 'pending', revision = revision + 1, corrected_from = null,
       model_quantiles = null, observed_quantiles = null, corrected_amounts = null
     where variable = {variable}
     """)
@@ -54,22 +55,29 @@ pub fn run() {
 
 data PendingRun is Row { id: Uuid, variable: Text, revision: Int }
 data RunAmounts is Row { id: Uuid, training_amounts: Samples, future_amounts: List<Value> }
-data Observed is Row { amounts: Samples }
+data Observed is Row { upload_id: Uuid, amounts: Samples }
 
-data Inputs { revision: Int, training: Samples, observed: Samples, future: List<Value> }
-data Correction { revision: Int, quantiles: List<Quantile>, amounts: List<Amount> }
+data Inputs {
+  revision: Int,
+  upload_id: Uuid,
+  training: Samples,
+  observed: Samples,
+  future: List<Value>,
+}
+
+data Correction { revision: Int, upload_id: Uuid, quantiles: List<Quantile>, amounts: List<Amount> }
 
 // Work that was cut short is simply done again.
 fn read_inputs(project: Tenant, edit tx: Tx, pending: PendingRun, _was_cut_short: Bool) -> Inputs? {
   amounts = row.required(tx.find<RunAmounts>(access.runs(project), pending.id))
-  observed = row.required(
-    tx.one<Observed>(
-      "select amounts from {access.observations(project)} where variable = {pending.variable}"
-    )
-  )
+  observed = row.required(tx.one<Observed>("""
+    select upload_id, amounts from {access.observations(project)}
+    where variable = {pending.variable}
+    """))
 
   Inputs {
     revision: pending.revision,
+    upload_id: observed.upload_id,
     training: amounts.training_amounts,
     observed: observed.amounts,
     future: amounts.future_amounts,
@@ -77,7 +85,7 @@ fn read_inputs(project: Tenant, edit tx: Tx, pending: PendingRun, _was_cut_short
 }
 
 fn correct(inputs: Inputs) -> Correction {
-  claim result.revision == inputs.revision
+  claim result.revision == inputs.revision and result.upload_id == inputs.upload_id
   claim result.quantiles == mapping.fit(inputs.training, inputs.observed).quantiles
   claim result.amounts.size == inputs.future.size
   claim every at in 0..inputs.future.size {
@@ -86,7 +94,12 @@ fn correct(inputs: Inputs) -> Correction {
 
   fitted = mapping.fit(inputs.training, inputs.observed)
   amounts = inputs.future.map(value => fitted.correct(value))
-  Correction { revision: inputs.revision, quantiles: fitted.quantiles, amounts }
+  Correction {
+    revision: inputs.revision,
+    upload_id: inputs.upload_id,
+    quantiles: fitted.quantiles,
+    amounts,
+  }
 }
 
 // The run is locked, and is as it is now. If its observations have been replaced meanwhile, it
@@ -97,7 +110,7 @@ fn save(project: Tenant, edit tx: Tx, found: PendingRun?, correction: Correction
 
   tx.must_change("""
     update {access.runs(project)}
-    set status = 'corrected',
+    set status = 'corrected', corrected_from = {correction.upload_id},
       model_quantiles = {correction.quantiles.map(quantile => quantile.model)}::numeric[],
       observed_quantiles = {correction.quantiles.map(quantile => quantile.observed)}::numeric[],
       corrected_amounts = {correction.amounts}::numeric[]

@@ -1,4 +1,5 @@
 import keys { FakeKeys }
+import sim
 import tasks
 import server/owned
 import server/scenarios { Reply, TestClient, wait }
@@ -76,6 +77,32 @@ AnyRuns is tables.OfTenant {
 
 fn only_run(project: Tenant, edit tx: Tx) -> PendingRun {
   row.required(tx.one<PendingRun>("select id, variable, revision from {access.runs(project)}"))
+}
+
+test "when replacements race a push and the background work, every run ends up from the last one" {
+  set_time_limit(5m)
+  with_server(() => {
+    ann = join("ann")
+    project = add_project(ann)
+    _ = observe(ann, project, [11, 21, 31])
+    early = add_run(ann, project, new_run("A"))
+    replies = simulate(only: [], () => {
+      tasks.map_index(3, i => {
+        wait(500ms * Sim.below(2))  // The background work polls this often.
+        match i {
+          0 => observe(ann, project, [12, 22, 32])
+          1 => observe(ann, project, [13, 23, 33])
+          else => push(ann, project, [new_run("B")])
+        }
+      })
+    })
+
+    expect replies.map(reply => reply.status()) == [204, 204, 201]
+    late = "{project}/runs/{replies[2].text_at("ids.0")}"
+    expect becomes_corrected(ann, early) and becomes_corrected(ann, late)
+    is_second_last = test_db.rows("select 1 from observations where amounts[1] = 13").size == 1
+    expect saved_results() == if is_second_last { ["28", "28"] } else { ["27", "27"] }
+  })
 }
 
 test "whatever fails, a run and observations that arrive together end in a correction" {

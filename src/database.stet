@@ -92,5 +92,40 @@ pub Migrations is db.Schema {
     ),
     api_keys_sql.create_table,
     api_keys_sql.membership_foreign_key,
+    // The default is set apart from the column, or the table would be rewritten.
+    db.step(
+      "add_upload_id",
+      """
+        alter table observations add column upload_id uuid;
+        alter table observations alter column upload_id set default gen_random_uuid();
+        update observations set upload_id = default;
+        alter table observations alter column upload_id set not null
+        """,
+    ),
+    db_rules.on_update("observed_amounts_are_final", "observations", "new.amounts = old.amounts"),
+    // `corrected_from` is the `upload_id` of the observations that the correction was fitted to. An
+    // older build doesn't set it, and so couldn't save any correction.
+    db.step(
+      "add_corrected_from",
+      """
+        alter table run add column corrected_from uuid;
+        update run set corrected_from = (
+          select upload_id from observations where project = run.project and variable = run.variable)
+        where status = 'corrected';
+        alter table run add constraint has_source_only_if_corrected
+          check ((corrected_from is not null) = (status = 'corrected'))
+        """,
+    ).block_rollback(),
+    // No change can leave a run with a stale correction, or waiting for what has already come.
+    db_rules.always(
+      "run_follows_observations",
+      "run",
+      """
+        status = coalesce(
+          (select case when upload_id = run.corrected_from then 'corrected' else 'pending' end
+            from observations where project = run.project and variable = run.variable),
+          'awaiting_observations')
+        """,
+    ),
   ]
 }
