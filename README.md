@@ -118,6 +118,8 @@ Only tested:
   values is compared with a plain version in exact fractions.
 - That nobody is shown or counted a run from another project, and that a key only uploads to its
   own. Every route is tried as a stranger and as someone who has been removed.
+- That an upload saves nothing once its sender's role, key or session has ended, even if that
+  happens while it's arriving or waiting to be saved.
 - That a batch is saved whole, and that a run ends up corrected from the latest observations,
   through races, crashes and lost replies.
 

@@ -1,6 +1,9 @@
 import keys { FakeKeys }
+import tasks
 import server/access_test { Customer }
-import server/scenarios
+import server/row
+import server/scenarios { TestClient, wait }
+import server/test_db
 import ./scenes { join, with_server }
 
 with scenarios, Keys, KeyChecks = FakeKeys.with_keys([("DATABASE_URL", "".bytes)])
@@ -44,4 +47,137 @@ test "each route keeps projects apart" {
   access_test.run(with_server, set_up_lab, [
     :shared_input("POST /projects/:project/members", "name"),  // An owner may add any account.
   ])
+}
+
+// ## Access that ends while an upload is under way
+
+type Upload = observations | runs
+type Sender = session | key
+type Loss = demoted | removed | signed_out | project_deleted  // To sign a key out is to revoke it.
+
+// A project with a second owner. The uploader is that owner, or a script with a key of theirs.
+data Lab { owner: TestClient, project: Text, uploader: TestClient, key_id: Text? }
+
+fn Lab.new(owner: TestClient, sender: Sender, name: Str = "bo") -> Lab {
+  (second, project) = (join(name), scenes.add_project(owner))
+  _ = scenes.set_role(owner, project, name, "owner")
+  if sender is :session {
+    return Lab { owner, project, uploader: second, key_id: none }
+  }
+
+  key = scenes.request_key(second, project, name)
+  Lab { owner, project, uploader: scenes.script_with(key), key_id: key.text_at("id") }
+}
+
+// Returns the reply's status.
+fn Lab.send(self, upload: Upload, over: Duration = 0s) -> Int {
+  client = @uploader.with_slow_body(over)
+  match upload {
+    :observations => scenes.observe(client, @project, [1]).status()
+    :runs => scenes.push(client, @project, [scenes.new_run("A")]).status()
+  }
+}
+
+fn Lab.take_access(self, loss: Loss) {
+  reply = match (loss, @key_id) {
+    (:demoted, _) => scenes.set_role(@owner, @project, "bo", "viewer")
+    (:removed, _) => @owner.delete(scenes.member_path(@owner, @project, 1))
+    (:signed_out, some(id)) => @owner.delete("{@project}/keys/{id}")
+    (:signed_out, none) => @uploader.post("/logout", "")
+    (:project_deleted, _) => @owner.delete(@project)
+  }
+
+  expect reply.status() == 204
+}
+
+fn saved_uploads() -> Int {
+  test_db.rows("select 1 from run union all select 1 from observations").size
+}
+
+table refusal(sender: Sender, loss: Loss) -> Int {
+  _        | :demoted    => 403
+  _        | :signed_out => 401
+  :session | _           => 404
+  :key     | _           => 401
+}
+
+test "an upload is refused if its sender loses access while its body arrives" {
+  (upload, sender, loss) = (each(Upload.all), each(Sender.all), each(Loss.all))
+  with_server(() => {
+    lab = Lab(join("ann"), sender)
+    (status, _) = tasks.all(
+      () => lab.send(upload, over: 4s),
+      () => {
+        wait(2s)
+        lab.take_access(loss)
+      },
+    )
+
+    expect (status, saved_uploads()) == (refusal(sender, loss), 0)
+  })
+}
+
+// Changes the second owner's membership under the project's lock, as a route does, but takes a
+// second to commit. A transaction can't sleep, so this slows the database and keeps it busy.
+fn change_role_slowly(role: Role?) {
+  scenarios.set_peer("sql", :slow(20ms))
+  with db.Pool = db.new_pool(), db.Db = test_db.of_scene() {
+    project = row.required(owned.owner_by_row(Projects.whole(), "name", "Alps"))
+    db.transaction(tx => {
+      tx.lock(project)
+      seats = Seats.writable(project).where("n = (select max(n) from {Seats.readable(project)})")
+      if role is some(new) {
+        tx.must_change("update {seats} set role = {new}")
+      } else {
+        tx.must_change("delete from {seats}")
+      }
+
+      until = Clock.now() + 1s
+      while Clock.now() < until { _ = tx.one<Int>("select 1") }
+    })
+  }
+}
+
+// The upload passes its first check, since the change hasn't committed, and waits for the lock.
+test "an upload that has been admitted and read is saved only if its sender still has their role" {
+  (upload, sender) = (each(Upload.all), each(Sender.all))
+  role: Role? = each(some(Role.owner), some(Role.viewer), none)
+  with_server(() => {
+    lab = Lab(join("ann"), sender)
+    (_, status) = tasks.all(() => change_role_slowly(role), () => lab.send(upload, over: 500ms))
+    success = if upload is :runs { 201 } else { 204 }
+    expect (status, saved_uploads()) == if role is some(:owner) { (success, 1) } else { (404, 0) }
+  })
+}
+
+// Each call to the database takes 20 ms, so these head starts put the ending between each two
+// of the upload's calls.
+test "once a key or a session has ended, an upload that had begun with it saves nothing more" {
+  set_time_limit(2m)
+  sender = each(Sender.all)
+  with_server(() => {
+    ann = join("ann")
+    var statuses = List<Int>()
+    for head_start in -200..=200 by 20 {
+      lab = Lab(ann, sender, "bo{head_start}")
+      scenarios.set_peer("sql", :slow(20ms))
+      (status, saved_at_end) = tasks.all(
+        () => {
+          wait(200ms)
+          lab.send(:runs)
+        },
+        () => {
+          wait(Duration.from_ms(200 + head_start))
+          lab.take_access(:signed_out)
+          saved_uploads()
+        },
+      )
+
+      scenarios.set_peer("sql", :ok)
+      statuses.push(status)
+      expect saved_uploads() == saved_at_end and saved_at_end == statuses.count(each => each == 201)
+    }
+
+    expect Set.of(statuses) == Set.of([401, 201])
+  })
 }
