@@ -122,6 +122,7 @@ Only tested:
   happens while it's arriving or waiting to be saved.
 - That a batch is saved whole, and that a run ends up corrected from the latest observations,
   through races, crashes and lost replies.
+- The limits on a series' values, a batch's runs, a project's runs and variables, and someone's projects.
 
 Checked by the database at every commit, whichever route, job or other program made it:
 - A project has an owner, and no run is registered twice.

@@ -1,5 +1,8 @@
 import keys { FakeKeys }
+import tasks
+import server/db
 import server/scenarios
+import server/test_db
 import ./scenes { add_project, join, observe, with_server }
 
 with scenarios, Keys, KeyChecks = FakeKeys.with_keys([("DATABASE_URL", "".bytes)])
@@ -30,5 +33,26 @@ test "observations have to be in the training years, and come from an editor or 
     expect observe(bo, project, [1]).status() == 403
     _ = scenes.set_role(ann, project, "bo", "editor")
     expect observe(bo, project, [1]).status() == 204
+  })
+}
+
+test "a project holds 1,000 variables, and a full one can still replace them" {
+  with_server(() => {
+    ann = join("ann")
+    project = add_project(ann)
+    with db.Pool = db.new_pool(), db.Db = test_db.of_scene() {
+      _ = db.execute(db.unchecked("""
+        insert into observations (project, variable, dates, amounts)
+        select id, 'v' || n, array['1990-01-01'], array[1] from project, generate_series(1, 999) n
+        """))
+    }
+
+    // Two uploads race for the last place.
+    replies = tasks.map_index(2, i => observe(ann, project, [1], "last{i}"))
+    expect replies.map(reply => reply.status()).sorted() == [204, 409]
+    expect observe(ann, project, [1], "extra").text_at("code") == "too_many_variables"
+    expect observe(ann, project, [2], "v1").status() == 204
+    expect test_db.rows("select variable from observations").size == 1_000
+    expect observe(ann, add_project(ann), [1], "extra").status() == 204
   })
 }

@@ -25,9 +25,26 @@ test "training years can't run backward" {
 test "of two requests for someone's last project, one is refused" {
   with_server(() => {
     ann = join("ann")
-    for _ in 1..max_projects_per_creator { _ = scenes.add_project(ann) }
+    for _ in 1..100 { _ = scenes.add_project(ann) }
     statuses = tasks.map_index(2, _ => ann.post("/projects", scenes.new_project).status())
     expect statuses.sorted() == [201, 409]
+  })
+}
+
+test "the limit of 100 projects counts just those that someone created and is still in" {
+  with_server(() => {
+    (ann, bo) = (join("ann"), join("bo"))
+    _ = scenes.set_role(bo, scenes.add_project(bo), "ann", "owner")
+    projects = List.filled_by(100, _ => scenes.add_project(ann))
+    refused = ann.post("/projects", scenes.new_project)
+    expect refused.status() == 409 and refused.text_at("code") == "too_many_projects"
+    expect bo.post("/projects", scenes.new_project).status() == 201
+
+    // Deleting one frees a place, and so does leaving one.
+    expect ann.delete(projects[0]).status() == 204
+    _ = scenes.set_role(ann, projects[1], "bo", "owner")
+    expect ann.delete(scenes.member_path(ann, projects[1], 0)).status() == 204
+    expect [1, 2, 3].map(_ => ann.post("/projects", scenes.new_project).status()) == [201, 201, 409]
   })
 }
 

@@ -139,6 +139,12 @@ def check_largest_batch():
         assert offsets == {Decimal(str(end(observed))) - limit}, offsets
 
 
+def check_one_too_many():
+    project = add_project()
+    call("PUT", f"{project}/observations/pr", series(1981, [1] * (MAX_VALUES + 1)), 400)
+    call("POST", f"{project}/runs", {"runs": [run(f"M{n}", [1], [1]) for n in range(1001)]}, 400)
+
+
 def check_fullest_project():
     project = add_project()
     for batch in range(10):
@@ -160,6 +166,7 @@ try:
     wait_for(is_up)
     token = call("POST", "/join", {"name": "ann", "password": "ann's long password"})["token"]
     check_largest_batch()
+    check_one_too_many()
     check_fullest_project()
 finally:
     server.terminate()
