@@ -112,6 +112,18 @@ Proved, for every input:
 - The background work computes one result for each future value, in order, by the mapping that it
   fitted from the samples it was given, and returns that same mapping.
 
+Proved, for every route, including any that's added later:
+- It reaches a project's runs and observations only after the caller's membership of that project
+  has been looked up and found, in the same request. The one other way to runs, which `GET /runs`
+  takes, is limited to the projects of the signed-in caller.
+- It changes a run or an observed series only after it has found the caller, or their key's creator,
+  to be an editor or an owner there, and has locked the project. Deleting a whole project is apart
+  from this, and that only an owner may is tested.
+
+Those two stop at the server library. A proof sees which calls are made, and not which rows Postgres
+returns, so it trusts sign-in, the lookup of a membership or a key, and the SQL that picks out a
+project's rows. The compiler refuses a statement that goes round them.
+
 Only tested:
 - Reading and rounding uploads, loading a run's samples, saving its results and writing the CSV,
   where each date stays with its own values, in the order of the upload. A download of 200,000

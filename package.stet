@@ -8,4 +8,10 @@ limits src/main.stet
   // One file says which rows a statement can reach.
   only src/access may use server/tables
   only src/corrections may use src/access.pending_runs
-  nobody may use db.unchecked
+
+  // An opt-out could reach a project's rows with no membership.
+  only src/access may use api_keys_sql.tenant, members_sql.member_names
+  only src/access, src/upload_keys may use idempotency_sql.write
+  only src/corrections may use jobs_sql.run_due_as_owner
+  only src/runs may use http.Response.any_repeat
+  nobody may use db.unchecked, other opt-outs

@@ -27,6 +27,20 @@ type Seats = tables.Seats<Membership>
 
 data InProject { project: Text }
 
+// Fails with 404 unless the caller is in the project. In a change, it also locks the project.
+fn find_seat(edit tx: Tx, caller: SignedIn<Text>, project_id: Str) -> (owned.Tenant, Membership) {
+  claim succeeds == Admits.admit_in<Seats> returned _
+  claim before Admits.admit_in<Seats>(_, member, id, lock) {
+    stands_for(member, caller) and id == project_id and lock is none
+  }
+
+  Seats.admit_in(edit tx, caller.owner(), project_id)
+}
+
+spec fn stands_for(member: auth.Owner, caller: SignedIn<Text>) -> Bool {
+  any SignedIn<Text>.owner(asked) returned owner { asked.id == caller.id and owner.id == member.id }
+}
+
 // A member of the project in the path. Anyone else gets 404, as if it didn't exist. In a change,
 // admitting them also locks the project, so its writes take turns.
 pub check Member { id: Text, project: owned.Tenant, role: Role }
@@ -35,9 +49,14 @@ pub Member is verbs.Caller<Text> {
   checks = ["member"]
 
   fn admit(take by: SignedIn<Text>, given: InProject, edit tx: Tx) -> Member {
-    (project, membership) = Seats.admit_in(edit tx, by.owner(), given.project)
+    (project, membership) = find_seat(edit tx, by, given.project)
     Member { id: by.id, project, role: membership.role }
   }
+}
+
+// Whether the database has been asked about the caller's membership of this project, and found one.
+pub spec fn Member.was_admitted(self) -> Bool {
+  any find_seat(_, _, _) returned seat { seat.0.id == @project.id }
 }
 
 fn Member.check_is_owner(self) {
@@ -46,16 +65,31 @@ fn Member.check_is_owner(self) {
 
 // Someone who may change the project's runs and observations. The project is locked until their
 // change commits.
-pub check Uploader { pub readonly project: owned.Tenant }
+pub check Uploader { project: owned.Tenant }
 
 pub Uploader is verbs.Caller<Text> {
   checks = ["member", "viewer"]
 
   fn admit(take by: SignedIn<Text>, given: InProject, edit tx: Tx) -> Uploader {
-    (project, membership) = Seats.admit_in(edit tx, by.owner(), given.project)
+    (project, membership) = find_seat(edit tx, by, given.project)
     membership.check_may_upload()
     Uploader { project }
   }
+}
+
+// Whether the caller has been found to be an editor or an owner of this project, and it's been
+// locked. `find_seat` takes the lock itself.
+pub spec fn Uploader.was_admitted(self) -> Bool {
+  by_session = any find_seat(_, _, _) returned seat {
+    seat.0.id == @project.id and seat.1.role is :editor | :owner
+  }
+
+  by_session_or_key = any api_keys_sql.tenant<Membership>(_, _, _) returned seat {
+    seat.0.id == @project.id and seat.1.role is :editor | :owner
+  }
+
+  is_locked = any Tx.lock<auth.TenantMarker>(_, locked) returned _ { locked.id == @project.id }
+  by_session or (by_session_or_key and is_locked)
 }
 
 fn Membership.check_may_upload(self) {
@@ -89,7 +123,7 @@ pub KeyKeeper is verbs.Caller<Text> {
   checks = ["member", "viewer", "editor"]
 
   fn admit(take by: SignedIn<Text>, given: InProject, edit tx: Tx) -> KeyKeeper {
-    (project, membership) = Seats.admit_in(edit tx, by.owner(), given.project)
+    (project, membership) = find_seat(edit tx, by, given.project)
     if membership.role is not :owner { fail error.forbidden() }
     KeyKeeper { caller: by, project }
   }
@@ -154,7 +188,7 @@ pub fn Member.remove(self, edit tx: Tx, account_id: Str) {
 }
 
 // ## A project's data
-// Only an Uploader or one of the project's jobs has the tenant that a write needs.
+// Only an Uploader or the background work can write it.
 
 pub type Observations {}
 
@@ -163,10 +197,7 @@ Observations is tables.OfTenant {
   tenant_column = "project"
 }
 
-pub fn observations(project: owned.Tenant) -> sql.Writable<Observations> {
-  Observations.writable(project)
-}
-
+pub fn Uploader.observations(self) -> sql.Writable<Observations> { Observations.writable(@project) }
 pub fn Member.observations(self) -> sql.Rows<Observations> { Observations.readable(@project) }
 
 pub type Runs {}
@@ -180,14 +211,27 @@ Runs is tables.OfTenant {
   fixed = ["variable", "training_amounts", "future_dates", "future_amounts"]
 }
 
-pub fn runs(project: owned.Tenant) -> sql.Writable<Runs> { Runs.writable(project) }
+pub fn Uploader.runs(self) -> sql.Writable<Runs> { Runs.writable(@project) }
 pub fn Member.runs(self) -> sql.Rows<Runs> { Runs.readable(@project) }
 
 pub fn runs_of(caller: SignedIn<Text>) -> sql.Rows<Runs> {
+  claim before Admits.tenants_of<Seats>(member) { stands_for(member, caller) }
+  claim if succeeds {
+    any OfTenant.readable_in<Runs>(_) returned rows { identical(rows, result) }
+  }
+
   Runs.readable_in(Seats.tenants_of(caller.owner()))
 }
 
-// Every project's, for the background work, which is given each run's own project.
+// ## The background work
+// It has no caller. It finds every project's pending runs, and is given each run's own project.
+
+pub fn runs_for_job(project: owned.Tenant) -> sql.Writable<Runs> { Runs.writable(project) }
+
+pub fn observations_for_job(project: owned.Tenant) -> sql.Rows<Observations> {
+  Observations.readable(project)
+}
+
 pub fn pending_runs() -> owned.Due<Runs, auth.TenantMarker> {
   Runs.whole().due_when("status = 'pending'")
 }

@@ -22,7 +22,7 @@ pub Status is Row
 
 // Returns the status that a new run of this variable begins with.
 pub fn first_status(uploader: Uploader, edit tx: Tx, variable: Str) -> Status {
-  observations = access.observations(uploader.project)
+  observations = uploader.observations()
   found = tx.one<Text>("select variable from {observations} where variable = {variable}")
   if found is none { :awaiting_observations } else { :pending }
 }
@@ -30,7 +30,7 @@ pub fn first_status(uploader: Uploader, edit tx: Tx, variable: Str) -> Status {
 // Discards the corrections of this variable's runs, including any that are being worked out.
 pub fn start_over(uploader: Uploader, edit tx: Tx, variable: Str) {
   tx.execute("""
-    update {access.runs(uploader.project)}
+    update {uploader.runs()}
     set status = 'pending', revision = revision + 1, corrected_from = null,
       model_quantiles = null, observed_quantiles = null, corrected_amounts = null
     where variable = {variable}
@@ -69,9 +69,9 @@ data Correction { revision: Int, upload_id: Uuid, quantiles: List<Quantile>, amo
 
 // Work that was cut short is simply done again.
 fn read_inputs(project: Tenant, edit tx: Tx, pending: PendingRun, _was_cut_short: Bool) -> Inputs? {
-  amounts = row.required(tx.find<RunAmounts>(access.runs(project), pending.id))
+  amounts = row.required(tx.find<RunAmounts>(access.runs_for_job(project), pending.id))
   observed = row.required(tx.one<Observed>("""
-    select upload_id, amounts from {access.observations(project)}
+    select upload_id, amounts from {access.observations_for_job(project)}
     where variable = {pending.variable}
     """))
 
@@ -109,7 +109,7 @@ fn save(project: Tenant, edit tx: Tx, found: PendingRun?, correction: Correction
   if current.revision != correction.revision { return }
 
   tx.must_change("""
-    update {access.runs(project)}
+    update {access.runs_for_job(project)}
     set status = 'corrected', corrected_from = {correction.upload_id},
       model_quantiles = {correction.quantiles.map(quantile => quantile.model)}::numeric[],
       observed_quantiles = {correction.quantiles.map(quantile => quantile.observed)}::numeric[],

@@ -76,7 +76,9 @@ AnyRuns is tables.OfTenant {
 }
 
 fn only_run(project: Tenant, edit tx: Tx) -> PendingRun {
-  row.required(tx.one<PendingRun>("select id, variable, revision from {access.runs(project)}"))
+  row.required(
+    tx.one<PendingRun>("select id, variable, revision from {access.runs_for_job(project)}")
+  )
 }
 
 test "when replacements race a push and the background work, every run ends up from the last one" {

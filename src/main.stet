@@ -10,6 +10,8 @@ import server/db { Db }
 import server/http
 import server/session
 import server/session_sql
+import server/tables
+import ./access
 import ./accounts
 import ./browse
 import ./collaborators
@@ -20,6 +22,44 @@ import ./projects
 import ./results
 import ./runs
 import ./upload_keys
+
+// A route only reaches the runs and observations of a project that its caller has been found to be
+// in, during that same request. To change them, the caller has to be more than a viewer, and the
+// request has to have locked the project.
+claim before access.Member.runs(member) inside http.run_route { member.was_admitted() }
+claim before access.Member.observations(member) inside http.run_route { member.was_admitted() }
+claim before access.Uploader.runs(uploader) inside http.run_route { uploader.was_admitted() }
+
+claim before access.Uploader.observations(uploader) inside http.run_route {
+  uploader.was_admitted()
+}
+
+claim never uses access.runs_for_job except [corrections.run]
+claim never uses access.observations_for_job except [corrections.run]
+
+// There's no other way to a table's rows. If you add one to runs or observations, give it a rule.
+claim never uses tables.OfTenant.readable except [
+  access.Member.runs,
+  access.Member.observations,
+  access.observations_for_job,
+  access.Member.readable_project,
+  access.Uploader.readable_project,
+  access.Member.collaborators,
+]
+
+claim never uses tables.OfTenant.writable except [
+  access.Uploader.runs,
+  access.Uploader.observations,
+  access.runs_for_job,
+  access.new_project,
+  access.Member.delete_project,
+  access.Member.set_role,
+  access.Member.remove,
+]
+
+claim never uses tables.OfTenant.readable_in except [access.runs_of, access.projects_of]
+claim never uses tables.OfTenant.whole except [corrections.run, access.Projects.column]
+claim never uses tables.OfTenant.as_parents
 
 fn add_routes(edit router: http.Router<Text>) {
   accounts.add_routes(edit router)

@@ -45,7 +45,7 @@ fn upload_observations(
 fn replace_observations(uploader: Uploader, edit tx: Tx, variable: Variable, observed: Series) {
   observed.check_within(projects.training_years(uploader, edit tx), "dates")
 
-  observations = access.observations(uploader.project)
+  observations = uploader.observations()
   tx.execute("delete from {observations} where variable = {variable}")
   others = row.required(tx.one<Int>("select count(*) from {observations}"))
   if others >= max_variables_per_project { fail error.conflict(code: "too_many_variables") }

@@ -60,7 +60,7 @@ fn register(uploader: Uploader, edit tx: Tx, batch: Batch) -> Pushed {
     new.future.check_within(new.period, "runs[{at}].future.dates")
   }
 
-  registered = row.required(tx.one<Int>("select count(*) from {access.runs(uploader.project)}"))
+  registered = row.required(tx.one<Int>("select count(*) from {uploader.runs()}"))
   if registered > max_runs_per_project - batch.runs.size {
     fail error.conflict(code: "too_many_runs")
   }
@@ -79,7 +79,7 @@ fn register(uploader: Uploader, edit tx: Tx, batch: Batch) -> Pushed {
 fn insert_run(uploader: Uploader, edit tx: Tx, new: NewRun) -> Uuid? {
   status = corrections.first_status(uploader, edit tx, new.variable)
   tx.execute_one<Uuid>("""
-    insert into {access.runs(uploader.project)} (
+    insert into {uploader.runs()} (
       model, scenario, variable, realization, first_year, last_year, status,
       training_dates, training_amounts, future_dates, future_amounts)
     values (
@@ -109,5 +109,5 @@ fn show_run(member: Member, edit tx: Tx, id: Uuid) -> Run {
 }
 
 fn delete_run(uploader: Uploader, edit tx: Tx, id: Uuid) {
-  tx.must_change("delete from {access.runs(uploader.project)} where id = {id}")
+  tx.must_change("delete from {uploader.runs()} where id = {id}")
 }
