@@ -128,8 +128,10 @@ Only tested:
 - Reading and rounding uploads, loading a run's samples, saving its results and writing the CSV,
   where each date stays with its own values, in the order of the upload. A download of 200,000
   values is compared with a plain version in exact fractions.
-- That nobody is shown or counted a run from another project, and that a key only uploads to its
-  own. Every route is tried as a stranger and as someone who has been removed.
+- That the rows which come back never show or count a run from another project, and that a key only
+  uploads to its own. Every route is tried as a stranger and as someone who has been removed. Lists
+  and totals are compared with a plain list as members come and go, and an outsider gets the same
+  replies, byte for byte, whether or not a project has a run. How long a reply takes isn't compared.
 - That an upload saves nothing once its sender's role, key or session has ended, even if that
   happens while it's arriving or waiting to be saved.
 - That a batch is saved whole, and that a run ends up corrected from the latest observations,
