@@ -117,12 +117,13 @@ Proved, for every route, including any that's added later:
   has been looked up and found, in the same request. The one other way to runs, which `GET /runs`
   takes, is limited to the projects of the signed-in caller.
 - It changes a run or an observed series only after it has found the caller, or their key's creator,
-  to be an editor or an owner there, and has locked the project. Deleting a whole project is apart
-  from this, and that only an owner may is tested.
+  to be an editor or an owner there, and has locked the project. That leaves out deleting a whole
+  project, where the check for an owner is only tested.
 
 Those two stop at the server library. A proof sees which calls are made, and not which rows Postgres
 returns, so it trusts sign-in, the lookup of a membership or a key, and the SQL that picks out a
-project's rows. The compiler refuses a statement that goes round them.
+project's rows. `stet test` refuses a statement that names a table directly. The background work has
+no caller, and the library gives it each run's own project.
 
 Only tested:
 - Reading and rounding uploads, loading a run's samples, saving its results and writing the CSV,
