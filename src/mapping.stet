@@ -198,7 +198,6 @@ pub proof fn constant_bias_is_removed(
   claim value - fit(training, observations).correct(value) == bias
 
   mapping = fit(training, observations)
-  prove every quantile in mapping.quantiles { quantile.model - quantile.observed == bias }
   constant_offset(mapping, bias, value)
 }
 
