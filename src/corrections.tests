@@ -1,5 +1,4 @@
 import keys { FakeKeys }
-import sim
 import tasks
 import server/owned
 import server/scenarios { Reply, TestClient, wait }
@@ -82,21 +81,21 @@ fn only_run(project: Tenant, edit tx: Tx) -> PendingRun {
 }
 
 test "when replacements race a push and the background work, every run ends up from the last one" {
-  set_time_limit(5m)
+  delay = 100ms * each(0..16)  // The database is slowed, so some of these fall inside a correction.
   with_server(() => {
     ann = join("ann")
     project = add_project(ann)
     _ = observe(ann, project, [11, 21, 31])
     early = add_run(ann, project, new_run("A"))
-    replies = simulate(only: [], () => {
-      tasks.map_index(3, i => {
-        wait(500ms * Sim.below(2))  // The background work polls this often.
-        match i {
-          0 => observe(ann, project, [12, 22, 32])
-          1 => observe(ann, project, [13, 23, 33])
-          else => push(ann, project, [new_run("B")])
-        }
-      })
+    scenarios.set_peer("sql", :slow(20ms))
+    since = scenarios.checkpoint()
+    replies = tasks.map_index(3, i => match i {
+      0 => observe(ann, project, [12, 22, 32])
+      1 => {
+        wait(delay)
+        observe(ann, project, [13, 23, 33])
+      }
+      else => push(ann, project, [new_run("B")])
     })
 
     expect replies.map(reply => reply.status()) == [204, 204, 201]
@@ -104,6 +103,7 @@ test "when replacements race a push and the background work, every run ends up f
     expect becomes_corrected(ann, early) and becomes_corrected(ann, late)
     is_second_last = test_db.rows("select 1 from observations where amounts[1] = 13").size == 1
     expect saved_results() == if is_second_last { ["28", "28"] } else { ["27", "27"] }
+    expect not since.was_logged("will be retried")  // The database had no stale result to refuse.
   })
 }
 
