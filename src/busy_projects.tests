@@ -2,7 +2,7 @@
 import keys { FakeKeys }
 import tasks
 import server/db
-import server/scenarios { wait }
+import server/scenarios { TestClient, wait }
 import server/test_db
 import ./scenes {
   add_project, add_run, becomes_corrected, join, new_run, observe, push, with_server,
@@ -31,6 +31,7 @@ test "scripts that wait to push to a busy project don't hold up anyone else" {
     (ann, bo) = (join("ann"), join("bo"))
     project = add_project(ann)
     _ = add_run(ann, project, new_run("bulk"))
+    scripts = List.filled_by(20, _ => scenes.script_with(scenes.request_key(ann, project, "ann")))
     _ = tasks.map_index(23, i => match i {
       0 => hold_bulk(15s)
       1 => {
@@ -45,7 +46,88 @@ test "scripts that wait to push to a busy project don't hold up anyone else" {
       }
       else => {
         wait(3s)
-        expect push(ann, project, [new_run("M{i}")]).status() == 201
+        expect push(scripts[i - 3], project, [new_run("M{i}")]).status() == 201
+      }
+    })
+  })
+}
+
+// ## Every kind of write
+
+type Write =
+  | observe
+  | push
+  | delete_run
+  | set_role
+  | remove_member
+  | add_key
+  | revoke_key
+  | delete_project
+
+// The status of a write, and of the same one when it's sent again.
+table statuses(write: Write) -> (Int, Int) {
+  :observe or :set_role => (204, 204)
+  :push                 => (201, 409)
+  :add_key              => (201, 201)
+  _                     => (204, 404)
+}
+
+// A project with a bulk, and the paths of some other things in it.
+data Lab { owner: TestClient, project: Text, run: Text, member: Text, key: Text }
+
+fn Lab.new() -> Lab {
+  (owner, _) = (join("ann"), join("cy"))
+  project = add_project(owner)
+  _ = add_run(owner, project, new_run("bulk"))
+  _ = scenes.set_role(owner, project, "cy", "viewer")
+  Lab {
+    run: add_run(owner, project, new_run("other")),
+    member: scenes.member_path(owner, project, 1),
+    key: "{project}/keys/{scenes.request_key(owner, project, "ann").text_at("id")}",
+    owner,
+    project,
+  }
+}
+
+// Returns the reply's status.
+fn Lab.send(self, write: Write) -> Int {
+  reply = match write {
+    :observe => observe(@owner, @project, [1])
+    :push => push(@owner, @project, [new_run("new")])
+    :delete_run => @owner.delete(@run)
+    :set_role => scenes.set_role(@owner, @project, "cy", "editor")
+    :remove_member => @owner.delete(@member)
+    :add_key => scenes.request_key(@owner, @project, "ann")
+    :revoke_key => @owner.delete(@key)
+    :delete_project => @owner.delete(@project)
+  }
+
+  reply.status()
+}
+
+// The crowd is larger than the server's 16 connections to the database.
+test "a crowd of writes to a busy project is served in the end, and holds up no other project" {
+  write = each(Write.all)
+  with_server(() => {
+    (lab, bo) = (Lab(), join("bo"))
+    his = add_project(bo)
+    _ = tasks.map_index(4, i => match i {
+      0 => hold_bulk(15s)
+      1 => {
+        wait(1s)
+        expect lab.send(:observe) == 204
+      }
+      2 => {
+        wait(3s)
+        (first, again) = statuses(write)
+        expect tasks.map_index(20, _ => lab.send(write)).sorted()
+          == [first] + List.filled(19, again)
+      }
+      else => {
+        wait(8s)
+        began = Clock.now()
+        expect observe(bo, his, [1]).status() == 204 and bo.get("/runs").status() == 200
+        expect Clock.now() - began < 3s
       }
     })
   })
