@@ -23,6 +23,7 @@
 7. A bulk upload is saved whole or not at all.
 8. An upload saves nothing once its sender has lost the right to upload, even if it had already begun.
 9. In a download, each date stays with its own raw and corrected value.
+10. Scripts that are waiting to write to a busy project don't hold up other projects.
 
 ## Other rules
 - Anyone may join, and an owner may add any account to a project without asking its holder.
@@ -39,6 +40,8 @@
   409. To replace it, delete it first.
 - A key stops working when its creator leaves the project, and is refused while they're a viewer.
 - If its sender's role changes while an upload is waiting to be saved, it gets 404.
+- A project's writes take turns. One that waits too long, which is 25 to 30 seconds, gets 503 and
+  saves nothing, so send it again.
 - An upload has at most 32 MiB and 1,000 runs, and a series has 1 to 200,000 values.
 - A project has at most 10,000 runs and 1,000 observed variables. Someone who is in 100 projects
   that they created can't create another.

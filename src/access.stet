@@ -15,6 +15,7 @@ import server/owned
 import server/row_ids
 import server/tables { Admits, OfTenant }
 import server/verbs
+import ./turns
 
 // ## Callers
 
@@ -110,10 +111,10 @@ pub fn upload<T: http.Input + Copy + Owned>(
   (project, membership) = api_keys_sql.tenant<Membership>(caller, project_id, upload_scope)
   membership.check_may_upload()
   uploaded = request.compute(() => body.read())
-  idempotency_sql.write(request, caller, tx => {
+  turns.upload(project, () => idempotency_sql.write(request, caller, tx => {
     tx.lock(project)
     save(Uploader { project }, edit tx, uploaded)
-  })
+  }))
 }
 
 // An owner of the project, who may manage its upload keys.

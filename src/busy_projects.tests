@@ -132,3 +132,42 @@ test "a crowd of writes to a busy project is served in the end, and holds up no 
     })
   })
 }
+
+test "a write that has waited 25 s for its turn is refused, and saves nothing" {
+  with_server(() => {
+    lab = Lab()
+    _ = tasks.map_index(3, i => match i {
+      0 => hold_bulk(29s)
+      1 => {
+        wait(1s)
+        expect lab.send(:observe) == 204
+      }
+      else => {
+        wait(2s)
+        refused = push(lab.owner, lab.project, [new_run("new")])
+        expect refused.status() == 503 and refused.text_at("code") == "project_busy"
+        expect refused.header("retry-after") == "5"
+      }
+    })
+
+    expect lab.send(:push) == 201
+  })
+}
+
+test "neither a slow upload nor a stranger's slow write holds up a project's other writes" {
+  write = each(Write.observe, :push, :set_role)
+  with_server(() => {
+    lab = Lab()
+    (sender, stranger) = (lab.owner.with_slow_body(20s), join("bo").with_slow_body(20s))
+    _ = tasks.map_index(4, i => match i {
+      0 => expect observe(sender, lab.project, [1], "pr").status() == 204
+      1 => expect push(sender, lab.project, [new_run("slow")]).status() == 201
+      2 => expect scenes.set_role(stranger, lab.project, "bo", "owner").status() == 404
+      else => {
+        wait(2s)
+        began = Clock.now()
+        expect lab.send(write) == statuses(write).0 and Clock.now() - began < 1s
+      }
+    })
+  })
+}

@@ -10,6 +10,7 @@ import server/db { Db }
 import server/http
 import server/session
 import server/session_sql
+import server/slots
 import server/tables
 import ./access
 import ./accounts
@@ -21,6 +22,7 @@ import ./observations
 import ./projects
 import ./results
 import ./runs
+import ./turns
 import ./upload_keys
 
 // A route only reaches the runs and observations of a project that its caller has been found to be
@@ -89,9 +91,20 @@ fn main() {
   var opened = db.open_from_settings(db.all_read_committed())
   opened.migrate<database.Migrations>()
 
-  cores.each(config.core_count(port), _ => {
-    with Db = opened, session.Sessions = session_sql.in_db() {
-      http.serve(host, port, http_config, accounts.identify, http.json_errors, add_routes)
-    }
-  })
+  // The cores share their connections, so they have to share their queues.
+  with slots.Slots = slots.SlotTable.new() {
+    cores.each(config.core_count(port), _ => {
+      with Db = opened, session.Sessions = session_sql.in_db() {
+        http.serve(
+          host,
+          port,
+          http_config,
+          accounts.identify,
+          http.json_errors,
+          add_routes,
+          order: turns.QueuedWrites {},
+        )
+      }
+    })
+  }
 }
