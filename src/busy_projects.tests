@@ -14,7 +14,7 @@ with scenarios, Keys, KeyChecks = FakeKeys.with_keys([("DATABASE_URL", "".bytes)
 // change to the run named "bulk" can't finish until `time` has passed. A transaction can't sleep,
 // so this slows the database and keeps it busy.
 fn hold_bulk(time: Duration) {
-  scenarios.set_peer("sql", :slow(50ms))
+  scenarios.set_peer("sql", :slow(time / 300))
   with db.Pool = db.new_pool(), db.Db = test_db.of_scene() {
     db.transaction(tx => {
       tx.execute(db.unchecked("select 1 from run where model = 'bulk' for update"))
@@ -50,6 +50,36 @@ test "scripts that wait to push to a busy project don't hold up anyone else" {
       }
     })
   })
+}
+
+// At 14 ms for each of the largest runs, the fullest project takes over two minutes to delete.
+test "a project whose runs take five minutes to change can be corrected again, and deleted" {
+  with_server(() => {
+    ann = join("ann").with_timeout(10m)
+    project = add_project(ann)
+    _ = observe(ann, project, [11, 21, 31])
+    path = add_run(ann, project, new_run("bulk"))
+    expect becomes_corrected(ann, path)
+
+    expect behind_bulk(() => observe(ann, project, [12, 22, 32]).status()) == 204
+    expect becomes_corrected(ann, path)
+    expect ann.get("{path}/corrected.csv").body.lines()[1] == "2050-01-01,25,27"
+
+    expect behind_bulk(() => ann.delete(project).status()) == 204
+    expect test_db.rows("select 1 from run").is_empty()
+  })
+}
+
+fn behind_bulk(send: concurrent fn() -> Int) -> Int {
+  (_, status) = tasks.all(
+    () => hold_bulk(5m),
+    () => {
+      wait(10s)
+      send()
+    },
+  )
+
+  status
 }
 
 // ## Every kind of write
