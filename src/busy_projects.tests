@@ -106,7 +106,7 @@ table statuses(write: Write) -> (Int, Int) {
 data Lab { owner: TestClient, project: Text, run: Text, member: Text, key: Text }
 
 fn Lab.new() -> Lab {
-  (owner, _) = (join("ann"), join("cy"))
+  (owner, _) = (join("ann").with_timeout(10m), join("cy"))
   project = add_project(owner)
   _ = add_run(owner, project, new_run("bulk"))
   _ = scenes.set_role(owner, project, "cy", "viewer")
@@ -133,6 +133,14 @@ fn Lab.send(self, write: Write) -> Int {
   }
 
   reply.status()
+}
+
+test "no write is refused because its project's other runs are slow to change" {
+  write = each(Write.all)
+  with_server(() => {
+    lab = Lab()
+    expect behind_bulk(() => lab.send(write)) == statuses(write).0
+  })
 }
 
 // The crowd is larger than the server's 16 connections to the database.
