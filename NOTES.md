@@ -24,6 +24,7 @@
 8. An upload saves nothing once its sender has lost the right to upload, even if it had already begun.
 9. In a download, each date stays with its own raw and corrected value.
 10. Scripts that are waiting to write to a busy project don't hold up other projects.
+11. A project that's within the limits can be deleted, and can have its observations replaced.
 
 ## Other rules
 - Anyone may join, and an owner may add any account to a project without asking its holder.

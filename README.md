@@ -97,6 +97,9 @@ the matches. Every list takes a `limit` of up to 100, and as `after`, the previo
 A script that may retry an upload should send an `idempotency-key` header, so that a repeat gets the
 first reply.
 
+In a project that has thousands of long runs, replacing observations or deleting the project can take
+minutes. Each is allowed 30, so give the client and any proxy as long.
+
 ## What's proved and what's tested
 
 Proved, for every input:

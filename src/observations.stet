@@ -14,8 +14,10 @@ import ./series { Series, Variable }
 
 pub fn add_routes(edit router: http.Router<Text>) {
   router.query("GET /projects/:project/observations", list_observations)
-  router.with(series.upload_options, group => {
-    group.write("PUT /projects/:project/observations/:variable", upload_observations)
+  router.with(series.upload_options, uploads => {
+    uploads.with(projects.all_runs_options, group => {
+      group.write("PUT /projects/:project/observations/:variable", upload_observations)
+    })
   })
 }
 
