@@ -120,8 +120,8 @@ Proved, for every route, including any that's added later:
   has been looked up and found, in the same request. The one other way to runs, which `GET /runs`
   takes, is limited to the projects of the signed-in caller.
 - It changes a run or an observed series only after it has found the caller, or their key's creator,
-  to be an editor or an owner there, and has locked the project. That leaves out deleting a whole
-  project, where the check for an owner is only tested.
+  to be an editor or an owner there, and in a transaction that has locked the project. That leaves
+  out deleting a whole project.
 
 Those two stop at the server library. A proof sees which calls are made, and not which rows Postgres
 returns, so it trusts sign-in, the lookup of a membership or a key, and the SQL that picks out a
@@ -136,6 +136,7 @@ Only tested:
   uploads to its own. Every route is tried as a stranger and as someone who has been removed. Lists
   and totals are compared with a plain list as members come and go, and an outsider gets the same
   replies, byte for byte, whether or not a project has a run. How long a reply takes isn't compared.
+- That only an owner can delete a project, manage its keys, give roles or remove someone else.
 - That an upload saves nothing once its sender's role, key or session has ended, even if that
   happens while it's arriving or waiting to be saved.
 - That a batch is saved whole, and that a run ends up corrected from the latest observations,

@@ -78,8 +78,7 @@ pub Uploader is verbs.Caller<Text> {
   }
 }
 
-// Whether the caller has been found to be an editor or an owner of this project, and it's been
-// locked. `find_seat` takes the lock itself.
+// Whether the caller has been found to be an editor or an owner of this project.
 pub spec fn Uploader.was_admitted(self) -> Bool {
   by_session = any find_seat(_, _, _) returned seat {
     seat.0.id == @project.id and seat.1.role is :editor | :owner
@@ -89,8 +88,14 @@ pub spec fn Uploader.was_admitted(self) -> Bool {
     seat.0.id == @project.id and seat.1.role is :editor | :owner
   }
 
-  is_locked = any Tx.lock<auth.TenantMarker>(_, locked) returned _ { locked.id == @project.id }
-  by_session or (by_session_or_key and is_locked)
+  by_session or by_session_or_key
+}
+
+// Ask this inside a change, where `find_seat` takes the lock itself.
+pub spec fn Uploader.holds_lock(self) -> Bool {
+  by_admission = any find_seat(_, _, _) returned seat { seat.0.id == @project.id }
+  by_hand = any Tx.lock<auth.TenantMarker>(_, locked) returned _ { locked.id == @project.id }
+  by_admission or by_hand
 }
 
 fn Membership.check_may_upload(self) {

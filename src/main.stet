@@ -27,7 +27,7 @@ import ./upload_keys
 
 // A route only reaches the runs and observations of a project that its caller has been found to be
 // in, during that same request. To change them, the caller has to be more than a viewer, and the
-// request has to have locked the project.
+// transaction that does it has to have locked the project.
 claim before access.Member.runs(member) inside http.run_route { member.was_admitted() }
 claim before access.Member.observations(member) inside http.run_route { member.was_admitted() }
 claim before access.Uploader.runs(uploader) inside http.run_route { uploader.was_admitted() }
@@ -35,6 +35,9 @@ claim before access.Uploader.runs(uploader) inside http.run_route { uploader.was
 claim before access.Uploader.observations(uploader) inside http.run_route {
   uploader.was_admitted()
 }
+
+claim before access.Uploader.runs(uploader) inside db.change { uploader.holds_lock() }
+claim before access.Uploader.observations(uploader) inside db.change { uploader.holds_lock() }
 
 claim never uses access.runs_for_job except [corrections.run]
 claim never uses access.observations_for_job except [corrections.run]
