@@ -11,6 +11,22 @@
   humidity over 100%. The spec says "exactly the offset", so nothing is clipped.
 - **What is a run's period?** It's the years of the future values. A run brings the model's values
   for the project's training years separately, and those are only used to fit.
+- **Are 101 percentiles enough for extremes?** The top 1% of values share one straight line, so a
+  single exceptional storm inflates them all. With 30 years of daily rain and one storm of 250 mm,
+  a run's own training values were corrected to 33 days over 80 mm, where 2 were observed. A quantile
+  for each sample would follow the observations, but would change every run's results.
+- **Are nine decimal places enough?** Smaller digits are rounded away with no warning. Rain in
+  kg/m²/s keeps about four digits, and a series of mixing ratios near 1e-10 becomes all zeros, raw
+  and corrected. The service could refuse such a series, or keep more places.
+- **Should a fill value such as -9999 be refused?** It's taken as a real value. One in the
+  observations becomes their minimum, so a run's lowest values are corrected to about -9999.
+  An upload could name its fill value, or a variable could have a range.
+- **Should someone have to accept a membership?** Anyone may join, and an owner may add any account
+  without asking its holder. So a stranger can put runs into someone's `GET /runs` and its total,
+  and add them again after they leave. An invitation would stop that.
+- **Should joining be closed, or storage limited?** One project can hold some 50 GB, and anyone who
+  can reach the service may create 100, or more by handing them on. So a stranger can fill the disk,
+  or slow everyone down by keeping many projects busy.
 
 ## Rules that must always hold
 1. A larger value is never corrected to less than a smaller one.
@@ -27,14 +43,13 @@
 11. A project that's within the limits can be deleted, and can have its observations replaced.
 
 ## Other rules
-- Anyone may join, and an owner may add any account to a project without asking its holder.
 - A project's name and training years can't be changed, and its last owner can't leave or step down.
 - Observations and a run's training values have to be dated in the training years, and its future
   values in its period. The two training series needn't have the same dates or length.
 - Dates may come in any order and may repeat, and a download keeps the order of the upload.
   February may have 30 days, as it does in a model's 360-day calendar.
-- A value has to be within a billion of zero. A null, or a fill value such as 1e20, is refused, so
-  leave missing days out.
+- A value has to be within a billion of zero. A null is refused, and so is a fill value of 1e20, but
+  not one of -9999. Leave missing days out.
 - A variable is named by up to 100 letters, digits, underscores and hyphens, and its case matters.
   A model, a scenario and a realization each have up to 100 bytes.
 - Pushing a run whose model, scenario, variable, realization and period are already registered gets

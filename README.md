@@ -141,6 +141,8 @@ Only tested:
   happens while it's arriving or waiting to be saved.
 - That a batch is saved whole, and that a run ends up corrected from the latest observations,
   through races, crashes and lost replies.
+- That a crowd of writes to a busy project holds up no other project, and that a project can be
+  deleted or corrected again when that takes minutes. A held lock stands in for a large project.
 - The limits on a series' values, a batch's runs, a project's runs and variables, and someone's projects.
 
 Checked by the database at every commit, whichever route, job or other program made it:
