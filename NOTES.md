@@ -1,16 +1,6 @@
 # Notes
 
 ## Open questions about the spec
-- **Which rule decides a tie?** The spec asks only for a fixed one. A value that equals several of
-  the model's quantiles gets the observed quantile in the middle of them, or the lower of the two
-  in the middle. So if a model has more than twice as many dry days as were observed, its dry days
-  all get a little rain.
-- **What is the end quantile's offset when that end is tied?** It's still the observed minimum less
-  the model's minimum, or the same for the maximums. The rule for ties doesn't change it.
-- **May a corrected value be physically impossible?** An offset can take rainfall below zero, or
-  humidity over 100%. The spec says "exactly the offset", so nothing is clipped.
-- **What is a run's period?** It's the years of the future values. A run brings the model's values
-  for the project's training years separately, and those are only used to fit.
 - **Are 101 percentiles enough for extremes?** The top 1% of values share one straight line, so a
   single exceptional storm inflates them all. With 30 years of daily rain and one storm of 250 mm,
   a run's own training values were corrected to 33 days over 80 mm, where 2 were observed. A quantile
@@ -21,12 +11,6 @@
 - **Should a fill value such as -9999 be refused?** It's taken as a real value. One in the
   observations becomes their minimum, so a run's lowest values are corrected to about -9999.
   An upload could name its fill value, or a variable could have a range.
-- **Should someone have to accept a membership?** Anyone may join, and an owner may add any account
-  without asking its holder. So a stranger can put runs into someone's `GET /runs` and its total,
-  and add them again after they leave. An invitation would stop that.
-- **Should joining be closed, or storage limited?** One project can hold some 50 GB, and anyone who
-  can reach the service may create 100, or more by handing them on. So a stranger can fill the disk,
-  or slow everyone down by keeping many projects busy.
 
 ## Rules that must always hold
 1. A larger value is never corrected to less than a smaller one.
@@ -43,6 +27,12 @@
 11. A project that's within the limits can be deleted, and can have its observations replaced.
 
 ## Other rules
+- A tie gets the middle quantile, or the lower of the two in the middle. So if a model has more than
+  twice as many dry days as were observed, its dry days all get a little rain.
+- A tied end's offset is minimum to minimum, or maximum to maximum.
+- Nothing is clipped, so an offset can take rainfall below zero. Values keep nine decimal places.
+- A run's period is the years of its future values. Its training values are only used to fit.
+- A membership needs no acceptance, anyone may join, and storage has no quota.
 - A project's name and training years can't be changed, and its last owner can't leave or step down.
 - Observations and a run's training values have to be dated in the training years, and its future
   values in its period. The two training series needn't have the same dates or length.

@@ -13,6 +13,9 @@ It needs Postgres 14 or later, creates its own tables, and listens on 127.0.0.1:
 `PORT` change that, and `HOSTS` lists the names that it answers to. Several copies can share a
 database. To try it on a development database, run `sh kit/bin/with-database tmp/main`.
 
+The service belongs on a network of trusted people. Anyone who can reach it may join, an owner may
+add any account to a project without asking its holder, and storage has no quota.
+
 To upgrade from a build that's older than the migration `add_corrected_from`, stop its copies first.
 The database refuses their corrections after that, and they won't start again.
 
