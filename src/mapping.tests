@@ -46,6 +46,22 @@ test "a model that never varies gets the observed median, and each end's offset"
   expect mapping.correct(6) == 10
 }
 
+// The whole numbers from `first` to `last`.
+fn counting(first: Int, last: Int) -> List<Value> {
+  List.filled_by(last - first + 1, at => Amount(first + at))
+}
+
+fn Mapping.correct_all(self, values: [Value]) -> List<Amount> {
+  values.map(value => @correct(value))
+}
+
+test "one storm doesn't inflate the heavy days below it" {
+  mapping = fit(counting(0, 200), counting(0, 199) + [1000])
+  expect mapping.correct_all([198, 198.5, 199, 199.5, 200, 201])
+    == [198, 198.5, 199, 599.5, 1000, 1001]
+  expect mapping.quantiles.size == 201
+}
+
 type Reading = Int where -5 <= it <= 5  // Few enough that ties are common.
 type Readings = List<Reading> where it.size >= 1
 
