@@ -184,6 +184,15 @@ proof fn same_percentiles(samples: Samples, shuffled: Samples) {
   prove samples.sorted() == shuffled.sorted()
 }
 
+// Correcting the training values gives back what was observed, rank for rank. So no extreme is
+// inflated, and none is lost.
+pub proof fn observations_come_back(training: Samples, observations: Samples, rank: Int) {
+  require training.size > 100, observations.size == training.size, 0 <= rank < training.size
+  require every at in 1..training.size { training.sorted()[at - 1] != training.sorted()[at] }
+
+  claim fit(training, observations).correct(training.sorted()[rank]) == observations.sorted()[rank]
+}
+
 // If a model's samples are the observed ones plus a constant, just that is taken away from every
 // value, whatever the ties. So a model with no bias is left as it is.
 pub proof fn constant_bias_is_removed(

@@ -1,3 +1,5 @@
+import random
+
 fn mapping_of(pairs: [(Value, Value)]) -> Mapping {
   Mapping { quantiles: pairs.map(((model, observed)) => Quantile { model, observed }) }
 }
@@ -60,6 +62,19 @@ test "one storm doesn't inflate the heavy days below it" {
   expect mapping.correct_all([198, 198.5, 199, 199.5, 200, 201])
     == [198, 198.5, 199, 599.5, 1000, 1001]
   expect mapping.quantiles.size == 201
+}
+
+// Generated lists are short, so these are drawn from a seed.
+test "correcting the training values gives back the observations" (extra: u8, seed: u64) {
+  var rng = random.new(seed), training = List<Value>(), observations = List<Value>()
+  for at in 0..101 + Int(extra) {
+    training.push(Amount(at) + Amount.units(rng.below(1_000_000_000)))
+    observations.push(Amount.units(rng.below(1_000).pow(5)))  // Mostly light, with a long tail.
+  }
+
+  rng.shuffle(edit training)
+  corrected = fit(training, observations).correct_all(training.sorted())
+  expect corrected == observations.sorted().map(value => Amount(value))
 }
 
 type Reading = Int where -5 <= it <= 5  // Few enough that ties are common.
