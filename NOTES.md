@@ -1,10 +1,6 @@
 # Notes
 
 ## Open questions about the spec
-- **Are 101 percentiles enough for extremes?** The top 1% of values share one straight line, so a
-  single exceptional storm inflates them all. With 30 years of daily rain and one storm of 250 mm,
-  a run's own training values were corrected to 33 days over 80 mm, where 2 were observed. A quantile
-  for each sample would follow the observations, but would change every run's results.
 - **Are nine decimal places enough?** Smaller digits are rounded away with no warning. Rain in
   kg/m²/s keeps about four digits, and a series of mixing ratios near 1e-10 becomes all zeros, raw
   and corrected. The service could refuse such a series, or keep more places.
@@ -25,6 +21,8 @@
 9. In a download, each date stays with its own raw and corrected value.
 10. Scripts that are waiting to write to a busy project don't hold up other projects.
 11. A project that's within the limits can be deleted, and can have its observations replaced.
+12. If a run has over 100 training values, all different at nine places, and there are just as many
+    observations, correcting those training values gives back exactly the observations, rank for rank.
 
 ## Other rules
 - A tie gets the middle quantile, or the lower of the two in the middle. So if a model has more than

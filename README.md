@@ -51,13 +51,14 @@ The last command prints:
 
 ## How a value is corrected
 
-The mapping pairs the percentiles, 0 to 100, of the run's training values with those of the
-observations. Each is interpolated between the two nearest ranks, as NumPy and R do by default. One
-mapping serves all seasons.
+The mapping pairs N quantiles of the run's training values with those of the observations, where N
+is the number of training values, but at least 101. Quantile i, from 0 to N − 1, is taken at the
+probability i / (N − 1), and is interpolated between the two nearest ranks, as NumPy and R do by
+default. One mapping serves all seasons.
 
 | A value that is | Becomes |
 |-|-|
-| Between two of the model's percentiles | The same part of the way between the two observed ones |
+| Between two of the model's quantiles | The same part of the way between the two observed ones |
 | Equal to one or more of them | The observed one in the middle of those, or the lower of the two in the middle |
 | Above the training maximum | Itself, plus the observed maximum less the training maximum |
 | Below the training minimum | Itself, plus the observed minimum less the training minimum |
@@ -79,7 +80,7 @@ isn't in a project gets 404 from its routes.
 | `GET /runs` | signed in | Browses the runs of all your projects |
 | `GET P`, `GET P/members`, `GET P/observations` | viewer | Shows the project, its members or its observed variables |
 | `GET P/runs`, `GET P/runs/:id` | viewer | Browses its runs, or shows one |
-| `GET P/runs/:id/corrected.csv`, `GET P/runs/:id/mapping` | viewer | The corrected series, or the percentiles. 409 until it's corrected |
+| `GET P/runs/:id/corrected.csv`, `GET P/runs/:id/mapping` | viewer | The corrected series, or all the quantiles. 409 until it's corrected |
 | `PUT P/observations/:variable` | editor, key | Replaces a variable's observations, and corrects its runs again |
 | `POST P/runs` | editor, key | Registers a batch of runs, all or none, and returns their `ids` |
 | `DELETE P/runs/:id` | editor | Deletes a run |
@@ -111,8 +112,10 @@ Proved, for every input:
   ends of a fitted mapping are the true minimums and maximums of the samples.
 - Reordering the training values or the observations changes no corrected value, with or without ties.
 - A value inside the training range is corrected to one inside the observed range.
-- Each of the 101 percentiles, the one that a tie gets, and each value between two percentiles is
-  just as "How a value is corrected" says, to the last decimal place.
+- The number of quantiles, each of them, the one that a tie gets, and each value between two of them
+  is just as "How a value is corrected" says, to the last decimal place.
+- If a run has over 100 training values, all different, and there are just as many observations,
+  correcting those training values gives back exactly the observations, rank for rank.
 - If a run's training values are the observations plus a constant, exactly that constant is taken
   from every value. So a model with no bias is left as it is.
 - The background work computes one result for each future value, in order, by the mapping that it
@@ -133,8 +136,8 @@ no caller, and the library gives it each run's own project.
 
 Only tested:
 - Reading and rounding uploads, loading a run's samples, saving its results and writing the CSV,
-  where each date stays with its own values, in the order of the upload. A download of 200,000
-  values is compared with a plain version in exact fractions.
+  where each date stays with its own values, in the order of the upload. A download and a mapping
+  of 200,000 values are compared with a plain version in exact fractions.
 - That the rows which come back never show or count a run from another project, and that a key only
   uploads to its own. Every route is tried as a stranger and as someone who has been removed. Lists
   and totals are compared with a plain list as members come and go, and an outsider gets the same

@@ -84,37 +84,40 @@ pub proof fn never_decreases(mapping: Mapping, smaller: Value, larger: Value) {
 
 pub type Samples = List<Value> where it.size >= 1
 
-// Pairs the percentiles of the two, from 0 to 100. They needn't have the same number of samples.
+// Pairs the quantiles of the two, at evenly spaced probabilities from 0 to 1. There's one for each
+// training value, and at least 101. The two needn't have the same number of samples.
 pub fn fit(training: Samples, observations: Samples) -> Mapping {
   spec lowest = result.quantiles[0]
   spec highest = result.quantiles[result.quantiles.size - 1]
   claim is_minimum(lowest.model, training) and is_minimum(lowest.observed, observations)
   claim is_maximum(highest.model, training) and is_maximum(highest.observed, observations)
-  claim result.quantiles.size == 101
-  claim every percent, quantile in result.quantiles {
-    is_percentile(quantile.model, training, percent)
-      and is_percentile(quantile.observed, observations, percent)
+  claim result.quantiles.size == max(training.size, 101)
+  claim every at, quantile in result.quantiles {
+    is_quantile(quantile.model, training, at, result.quantiles.size - 1)
+      and is_quantile(quantile.observed, observations, at, result.quantiles.size - 1)
   }
 
-  (model, observed) = (percentiles(training), percentiles(observations))
+  count = max(training.size, 101)
+  (model, observed) = (quantiles_of(training, count), quantiles_of(observations, count))
   Mapping {
-    quantiles: List.filled_by(101, at => Quantile { model: model[at], observed: observed[at] }),
+    quantiles: List.filled_by(count, at => Quantile { model: model[at], observed: observed[at] }),
   }
 }
 
-fn percentiles(samples: Samples) -> List<Value> {
-  claim result.size == 101 and result.is_sorted()
-  claim is_minimum(result[0], samples) and is_maximum(result[100], samples)
-  claim every percent, value in result { is_percentile(value, samples, percent) }
+fn quantiles_of(samples: Samples, count: Size) -> List<Value> {
+  proved require count >= 2
+  claim result.size == count and result.is_sorted()
+  claim is_minimum(result[0], samples) and is_maximum(result[count - 1], samples)
+  claim every at, value in result { is_quantile(value, samples, at, count - 1) }
 
-  sorted = samples.sorted()
-  prove every percent in 1..101 {
-    percentile(sorted, percent - 1) <= percentile(sorted, percent)
+  (sorted, whole) = (samples.sorted(), count - 1)
+  prove every at in 1..count {
+    quantile_at(sorted, at - 1, whole) <= quantile_at(sorted, at, whole)
   } by {
-    percentile_never_decreases(sorted, percent - 1, percent)
+    quantile_never_decreases(sorted, at - 1, at, whole)
   }
 
-  List.filled_by(101, percent => percentile(sorted, percent))
+  List.filled_by(count, at => quantile_at(sorted, at, whole))
 }
 
 spec fn is_minimum(value: Value, samples: [Value]) -> Bool {
@@ -125,38 +128,43 @@ spec fn is_maximum(value: Value, samples: [Value]) -> Bool {
   samples.has(value) and every sample in samples { sample <= value }
 }
 
-// Whether `value` is the mean of the two ranks nearest to this percent, each weighted by how near
-// it is, and rounded down.
-spec fn is_percentile(value: Value, samples: Samples, percent: Int) -> Bool {
+// Whether `value` is the mean of the two ranks nearest to the probability `part / whole`, each
+// weighted by how near it is, and rounded down.
+spec fn is_quantile(value: Value, samples: Samples, part: Int, whole: Int) -> Bool {
+  require 0 <= part <= whole, whole >= 1
+
   ranked = samples.sorted()
-  position = (ranked.size - 1) * percent
-  (low, high) = (ranked[position / 100], ranked[(position + 99) / 100])
-  weight = position % 100
-  value.units * 100 <= low.units * (100 - weight) + high.units * weight < (value.units + 1) * 100
+  position = (ranked.size - 1) * part
+  (low, high) = (ranked[position / whole], ranked[(position + whole - 1) / whole])
+  weight = position % whole
+  value.units * whole
+    <= low.units * (whole - weight) + high.units * weight
+    < (value.units + 1) * whole
 }
 
-// Interpolates between the two nearest ranks, as NumPy and R do by default.
-fn percentile(sorted: [Value], percent: Int) -> Value {
-  proved require sorted.size >= 1, sorted.is_sorted(), 0 <= percent <= 100
+// Returns the quantile at the probability `part / whole`. It interpolates between the two nearest
+// ranks, as NumPy and R do by default.
+fn quantile_at(sorted: [Value], part: Size, whole: Size) -> Value {
+  proved require sorted.size >= 1, sorted.is_sorted(), part <= whole, whole >= 1
 
-  position = (sorted.size - 1) * percent
-  (rank, hundredths) = (position / 100, position % 100)
-  if hundredths == 0 { return sorted[rank] }
-  interpolate(sorted[rank], sorted[rank + 1], hundredths, whole: 100)
+  position = i128(sorted.size - 1) * part
+  (rank, beyond) = (Int(position / whole), Int(position % whole))
+  if beyond == 0 { return sorted[rank] }
+  interpolate(sorted[rank], sorted[rank + 1], beyond, whole)
 }
 
-proof fn percentile_never_decreases(sorted: [Value], lower: Int, higher: Int) {
-  require 1 <= sorted.size <= 1 << 48, sorted.is_sorted(), 0 <= lower <= higher <= 100
-  claim percentile(sorted, lower) <= percentile(sorted, higher)
+proof fn quantile_never_decreases(sorted: [Value], lower: Size, higher: Size, whole: Size) {
+  require 1 <= sorted.size <= 1 << 48, sorted.is_sorted(), lower <= higher <= whole, whole >= 1
+  claim quantile_at(sorted, lower, whole) <= quantile_at(sorted, higher, whole)
 
   (early, late) = ((sorted.size - 1) * lower, (sorted.size - 1) * higher)
-  prove 0 <= early <= late <= (sorted.size - 1) * 100
-  if early / 100 < late / 100 {
-    prove percentile(sorted, lower) <= sorted[early / 100 + 1]
-    prove sorted[early / 100 + 1] <= sorted[late / 100]
-    prove sorted[late / 100] <= percentile(sorted, higher)
+  prove 0 <= early <= late <= (sorted.size - 1) * whole
+  if early / whole < late / whole {
+    prove quantile_at(sorted, lower, whole) <= sorted[early / whole + 1]
+    prove sorted[early / whole + 1] <= sorted[late / whole]
+    prove sorted[late / whole] <= quantile_at(sorted, higher, whole)
   } else {
-    prove early / 100 == late / 100 and early % 100 <= late % 100
+    prove early / whole == late / whole and early % whole <= late % whole
   }
 }
 
@@ -172,14 +180,15 @@ pub proof fn order_is_ignored(
   claim fit(training, observations).correct(value)
     == fit(shuffled_training, shuffled_observations).correct(value)
 
-  // A fit only sees the percentiles of each side.
-  same_percentiles(training, shuffled_training)
-  same_percentiles(observations, shuffled_observations)  // as for the training samples
+  // A fit only sees the quantiles of each side.
+  count = max(training.size, 101)
+  same_quantiles(training, shuffled_training, count)
+  same_quantiles(observations, shuffled_observations, count)  // as for the training samples
 }
 
-proof fn same_percentiles(samples: Samples, shuffled: Samples) {
-  require is_permutation(samples, shuffled)
-  claim percentiles(samples) == percentiles(shuffled)
+proof fn same_quantiles(samples: Samples, shuffled: Samples, count: Size) {
+  require is_permutation(samples, shuffled), count >= 2
+  claim quantiles_of(samples, count) == quantiles_of(shuffled, count)
 
   prove samples.sorted() == shuffled.sorted()
 }
@@ -191,6 +200,32 @@ pub proof fn observations_come_back(training: Samples, observations: Samples, ra
   require every at in 1..training.size { training.sorted()[at - 1] != training.sorted()[at] }
 
   claim fit(training, observations).correct(training.sorted()[rank]) == observations.sorted()[rank]
+
+  mapping = fit(training, observations)
+  prove every at, quantile in mapping.quantiles {
+    quantile.model == training.sorted()[at] and quantile.observed == observations.sorted()[at]
+  } by {
+    quantile_is_sample(quantile.model, training, at)
+    quantile_is_sample(quantile.observed, observations, at)
+  }
+
+  untied_quantile(mapping, rank)
+}
+
+// With a quantile for each sample, nothing is interpolated.
+proof fn quantile_is_sample(value: Value, samples: Samples, rank: Int) {
+  require samples.size >= 2, 0 <= rank < samples.size
+  require is_quantile(value, samples, rank, samples.size - 1)
+  claim value == samples.sorted()[rank]
+}
+
+proof fn untied_quantile(mapping: Mapping, rank: Int) {
+  require 0 <= rank < mapping.quantiles.size
+  require every at in 1..mapping.quantiles.size {
+    mapping.quantiles[at - 1].model != mapping.quantiles[at].model
+  }
+
+  claim mapping.correct(mapping.quantiles[rank].model) == mapping.quantiles[rank].observed
 }
 
 // If a model's samples are the observed ones plus a constant, just that is taken away from every
@@ -207,7 +242,26 @@ pub proof fn constant_bias_is_removed(
   claim value - fit(training, observations).correct(value) == bias
 
   mapping = fit(training, observations)
+  prove every at, quantile in mapping.quantiles { quantile.model - quantile.observed == bias } by {
+    quantiles_differ_by(bias, training, observations, quantile, at, mapping.quantiles.size - 1)
+  }
+
   constant_offset(mapping, bias, value)
+}
+
+proof fn quantiles_differ_by(
+  bias: Amount,
+  training: Samples,
+  observations: Samples,
+  quantile: Quantile,
+  part: Int,
+  whole: Int,
+) {
+  require training.size == observations.size, 0 <= part <= whole, whole >= 1
+  require every at in 0..training.size { training.sorted()[at] - observations.sorted()[at] == bias }
+  require is_quantile(quantile.model, training, part, whole)
+  require is_quantile(quantile.observed, observations, part, whole)
+  claim quantile.model - quantile.observed == bias
 }
 
 proof fn constant_offset(mapping: Mapping, bias: Amount, value: Value) {

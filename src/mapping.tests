@@ -28,7 +28,7 @@ test "the largest offset fits on the largest value" {
   expect mapping_of([(1_000_000_000, -1_000_000_000)]).correct(-1_000_000_000) == -3_000_000_000
 }
 
-test "a percentile lies between the two nearest ranks" {
+test "a quantile lies between the two nearest ranks" {
   quantiles = fit([4, 1, 2, 3], [10, 0]).quantiles
   expect quantiles[25] == Quantile { model: 1.75, observed: 2.5 }
   expect quantiles[50] == Quantile { model: 2.5, observed: 5 }
@@ -64,6 +64,26 @@ test "one storm doesn't inflate the heavy days below it" {
   expect mapping.quantiles.size == 201
 }
 
+test "a few observations are spread over a quantile for each training value" {
+  mapping = fit(counting(0, 300), [0, 1, 100])
+  expect mapping.correct_all([-1, 1, 150, 151, 299, 301]) == [-1, 0.006666666, 1, 1.66, 99.34, 101]
+  expect mapping.quantiles.size == 301
+}
+
+test "a hundred dry days get the lower middle of their quantiles, in any order" (seed: u64) {
+  var training = List.filled(100, Value(0)) + counting(1, 102), observations = counting(1, 202)
+  var rng = random.new(seed)
+  rng.shuffle(edit training)
+  rng.shuffle(edit observations)
+  expect fit(training, observations).correct_all([-1, 0, 0.5, 102]) == [0, 50, 100.5, 202]
+}
+
+test "a short training series has 101 quantiles" {
+  mapping = fit([0, 0, 0, 5], [1, 2, 3, 4])
+  expect mapping.correct_all([0, 6]) == [1.99, 5] and mapping.quantiles.size == 101
+  expect [100, 101, 102].map(last => fit(counting(1, last), [1]).quantiles.size) == [101, 101, 102]
+}
+
 // Generated lists are short, so these are drawn from a seed.
 test "correcting the training values gives back the observations" (extra: u8, seed: u64) {
   var rng = random.new(seed), training = List<Value>(), observations = List<Value>()
@@ -80,32 +100,42 @@ test "correcting the training values gives back the observations" (extra: u8, se
 type Reading = Int where -5 <= it <= 5  // Few enough that ties are common.
 type Readings = List<Reading> where it.size >= 1
 
-fn plain_percentile(readings: [Reading], percent: Int) -> F64 {
+fn plain_quantiles(readings: [Reading], count: Int) -> List<F64> {
   sorted = readings.sorted()
-  position = F64((sorted.size - 1) * percent) / 100
-  low = F64(sorted[position.floor().to_int() else panic("it's a rank")])
-  high = F64(sorted[position.ceil().to_int() else panic("it's a rank")])
-  low + (high - low) * (position - position.floor())
+  List.filled_by(count, at => {
+    position = F64((sorted.size - 1) * at) / F64(count - 1)
+    low = F64(sorted[position.floor().to_int() else panic("it's a rank")])
+    high = F64(sorted[position.ceil().to_int() else panic("it's a rank")])
+    low + (high - low) * (position - position.floor())
+  })
 }
 
 // The rules as README.md words them, in floats.
 fn plain_correction(training: [Reading], observations: [Reading], value: F64) -> F64 {
-  model = List.filled_by(101, percent => plain_percentile(training, percent))
-  observed = List.filled_by(101, percent => plain_percentile(observations, percent))
-  tied = List.filled_by(101, percent => percent).filter(at => (model[at] - value).abs() < 1e-9)
+  count = if training.size < 101 { 101 } else { training.size }
+  (model, observed) = (plain_quantiles(training, count), plain_quantiles(observations, count))
+  tied = List.filled_by(count, at => at).filter(at => (model[at] - value).abs() < 1e-9)
   if not tied.is_empty() { return observed[tied[(tied.size - 1) / 2]] }
   if value < model[0] { return value + observed[0] - model[0] }
-  if value > model[100] { return value + observed[100] - model[100] }
+  if value > model[count - 1] { return value + observed[count - 1] - model[count - 1] }
 
   above = model.count(each => each < value)
   slope = (observed[above] - observed[above - 1]) / (model[above] - model[above - 1])
   observed[above - 1] + slope * (value - model[above - 1])
 }
 
-test "fitting and correcting match a plain version" (training: Readings, observations: Readings) {
+fn expect_plain_answers(training: Readings, observations: Readings) {
   mapping = fit(training.map(each => Amount(each)), observations.map(each => Amount(each)))
   for quarters in -24..=24 {
     expected = plain_correction(training, observations, F64(quarters) / 4)
     expect (F64(mapping.correct(Amount.units(quarters * 250_000_000))) - expected).abs() < 2e-9
   }
+}
+
+test "fitting and correcting match a plain version" (training: Readings, observations: Readings) {
+  expect_plain_answers(training, observations)
+}
+
+test "so do long training series" (first: [Reading; 100], rest: Readings, observations: Readings) {
+  expect_plain_answers(rest + first, observations)
 }

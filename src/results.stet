@@ -12,8 +12,8 @@ import ./access { Member }
 import ./mapping { Amount }
 
 pub fn add_routes(edit router: http.Router<Text>) {
-  router.query("GET /projects/:project/runs/:id/mapping", show_mapping)
   router.with(http.Options { cpu: 2s }, group => {
+    group.query("GET /projects/:project/runs/:id/mapping", show_mapping)
     group.query("GET /projects/:project/runs/:id/corrected.csv", download)
   })
 }
@@ -24,12 +24,12 @@ fn not_corrected() -> error.Error {
 
 data Fitted is Row { id: Uuid, model_quantiles: List<Amount>?, observed_quantiles: List<Amount>? }
 
-// Each list has the percentiles from 0 to 100.
-data Percentiles is Json { model: List<Amount>, observed: List<Amount> }
+// Each list has the quantiles from the minimum to the maximum.
+data Quantiles is Json { model: List<Amount>, observed: List<Amount> }
 
-fn show_mapping(member: Member, edit tx: Tx, id: Uuid) -> Percentiles {
+fn show_mapping(member: Member, edit tx: Tx, id: Uuid) -> Quantiles {
   fitted = error.found(tx.find<Fitted>(member.runs(), id))
-  Percentiles {
+  Quantiles {
     model: fitted.model_quantiles else fail not_corrected(),
     observed: fitted.observed_quantiles else fail not_corrected(),
   }

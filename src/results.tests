@@ -33,6 +33,24 @@ test "a run's results can be had once it's corrected" {
   })
 }
 
+test "a long run's mapping has a pair for each training value, and one storm inflates no other day" {
+  with_server(() => {
+    ann = join("ann")
+    project = add_project(ann)
+    _ = observe(ann, project, List.filled_by(200, day => F64(day)) + [1000])
+    training = List.filled_by(201, day => F64(day))
+    path = add_run(ann, project, new_run("CESM2", training: training, future: [199, 199.5]))
+    expect becomes_corrected(ann, path)
+    expect ann.get("{path}/corrected.csv").body.lines()
+      == ["date,raw,corrected", "2050-01-01,199,199", "2050-01-01,199.5,599.5"]
+
+    fitted = ann.get("{path}/mapping")
+    expect fitted.int_at("model.size") == 201 and fitted.int_at("observed.size") == 201
+    expect fitted.json_at("model.200") == "200.000000000"
+    expect fitted.json_at("observed.200") == "1000.000000000"
+  })
+}
+
 test "tied samples give the same download in any order" {
   with_server(() => {
     ann = join("ann")

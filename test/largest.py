@@ -1,5 +1,6 @@
 #!/usr/bin/env python3
 """Sends the largest series, batch and project through the built server, and checks the results."""
+import bisect
 import csv
 import json
 import math
@@ -86,24 +87,24 @@ def rounded_down(number):
     return Fraction(math.floor(number * 10**9), 10**9)
 
 
-def plain_percentiles(samples):
-    ranked = sorted(samples)
-    for percent in range(101):
-        position = Fraction((len(ranked) - 1) * percent, 100)
-        low, high = (Fraction(str(ranked[near(position)])) for near in (math.floor, math.ceil))
+def plain_quantiles(samples, count):
+    ranked = [Fraction(str(sample)) for sample in sorted(samples)]
+    for at in range(count):
+        position = Fraction((len(ranked) - 1) * at, count - 1)
+        low, high = (ranked[near(position)] for near in (math.floor, math.ceil))
         yield rounded_down(low + (high - low) * (position % 1))
 
 
 def plain_correction(model, observed, value):
     """The table in README.md, in exact fractions."""
-    tied = [at for at in range(101) if model[at] == value]
+    above = bisect.bisect_right(model, value)
+    tied = range(bisect.bisect_left(model, value), above)
     if tied:
         return observed[tied[(len(tied) - 1) // 2]]
     if value < model[0]:
         return value + observed[0] - model[0]
-    if value > model[100]:
-        return value + observed[100] - model[100]
-    above = next(at for at in range(101) if model[at] > value)
+    if value > model[-1]:
+        return value + observed[-1] - model[-1]
     part = (value - model[above - 1]) / (model[above] - model[above - 1])
     return rounded_down(observed[above - 1] + part * (observed[above] - observed[above - 1]))
 
@@ -127,9 +128,12 @@ def check_largest_batch():
     assert pairs == reordered, "the order of the samples changed the result"
     assert [float(raw) for raw, _ in pairs] == future
 
-    percentiles = [list(plain_percentiles(samples)) for samples in (training, observed)]
+    quantiles = [list(plain_quantiles(samples, len(training))) for samples in (training, observed)]
+    mapping = call("GET", f"{project}/runs/{ids[0]}/mapping")
+    for side, expected in zip(["model", "observed"], quantiles):
+        assert mapping[side] == [float(quantile) for quantile in expected], side
     for raw, corrected in set(pairs):
-        assert Fraction(corrected) == plain_correction(*percentiles, Fraction(raw)), (raw, corrected)
+        assert Fraction(corrected) == plain_correction(*quantiles, Fraction(raw)), (raw, corrected)
 
     pairs.sort()
     assert all(a[1] <= b[1] for a, b in zip(pairs, pairs[1:])), "the output decreased"
