@@ -60,6 +60,20 @@ test "the database refuses a correction from other observations, or from none" {
   })
 }
 
+// A copy of an older build might still be running, and would try to save one.
+test "the database refuses a mapping that has fewer quantiles than training values" {
+  with_server(() => {
+    ann = join("ann")
+    project = add_project(ann)
+    _ = observe(ann, project, [11, 21, 31])
+    training = List.filled_by(102, day => F64(day))
+    expect becomes_corrected(ann, add_run(ann, project, new_run("CESM2", training: training)))
+    expect_refusal("has_quantile_for_each_value", [
+      "update run set model_quantiles = model_quantiles[:101], observed_quantiles = observed_quantiles[:101]",
+    ])
+  })
+}
+
 test "the database refuses to leave a run where it would never be corrected" {
   with_two_runs(() => {
     expect_refusal(follows, [
