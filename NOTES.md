@@ -23,6 +23,7 @@
 11. A project that's within the limits can be deleted, and can have its observations replaced.
 12. If a run has over 100 training values, all different at nine places, and there are just as many
     observations, correcting those training values gives back exactly the observations, rank for rank.
+13. Nobody is shown a correction or a mapping that today's rule wouldn't give, even just after an upgrade.
 
 ## Other rules
 - A tie gets the middle quantile, or the lower of the two in the middle. So if a model has more than

@@ -16,8 +16,10 @@ database. To try it on a development database, run `sh kit/bin/with-database tmp
 The service belongs on a network of trusted people. Anyone who can reach it may join, an owner may
 add any account to a project without asking its holder, and storage has no quota.
 
-To upgrade from a build that's older than the migration `add_corrected_from`, stop its copies first.
-The database refuses their corrections after that, and they won't start again.
+To upgrade from a build that's older than the migration `require_quantile_for_each_value`, stop its
+copies first. The database refuses their corrections after that, and they won't start again. Before it
+listens, the new build discards the correction of each run that has over 101 training values, which
+can take minutes in a large database. Those runs are `pending` until they've been corrected again.
 
 ## An example
 
@@ -147,6 +149,7 @@ Only tested:
   happens while it's arriving or waiting to be saved.
 - That a batch is saved whole, and that a run ends up corrected from the latest observations,
   through races, crashes and lost replies.
+- That an upgrade corrects again the runs that had too few quantiles, and no others.
 - That a crowd of writes to a busy project holds up no other project, and that a project can be
   deleted or corrected again when that takes minutes. A held lock stands in for a large project.
 - The limits on a series' values, a batch's runs, a project's runs and variables, and someone's projects.
@@ -155,4 +158,5 @@ Checked by the database at every commit, whichever route, job or other program m
 - A project has an owner, and no run is registered twice.
 - A run has results only while its status is `corrected`, and they name the upload of observations
   that they were made from. That has to be its variable's current upload, whose values can't be edited.
+- A saved mapping has at least as many quantiles as its run has training values.
 - A run is `awaiting_observations` just when its variable has none.

@@ -74,7 +74,7 @@ pub Migrations is db.Schema {
         """,
     ),
     jobs_sql.create_calls_table,
-    // `revision` goes up each time that the run's observations are replaced.
+    // `revision` goes up each time that the run has to be corrected afresh.
     db.step(
       "add_corrections",
       """
@@ -126,6 +126,30 @@ pub Migrations is db.Schema {
             from observations where project = run.project and variable = run.variable),
           'awaiting_observations')
         """,
+    ),
+    // An older build fits 101 quantiles to any run. This comes first, so that one that's still
+    // running can't undo the next step. A run with no mapping is let off before its long array is
+    // loaded.
+    db.step(
+      "require_quantile_for_each_value",
+      """
+        alter table run add constraint has_quantile_for_each_value check (
+          model_quantiles is null or cardinality(model_quantiles) >= cardinality(training_amounts))
+        not valid
+        """,
+    ).block_rollback(),
+    db.step(
+      "discard_percentile_corrections",
+      """
+        update run
+        set status = 'pending', revision = revision + 1, corrected_from = null,
+          model_quantiles = null, observed_quantiles = null, corrected_amounts = null
+        where status = 'corrected' and cardinality(model_quantiles) < cardinality(training_amounts)
+        """,
+    ),
+    db.step(
+      "validate_quantile_for_each_value",
+      "alter table run validate constraint has_quantile_for_each_value",
     ),
   ]
 }
