@@ -36,6 +36,28 @@ test "observations have to be in the training years, and come from an editor or 
   })
 }
 
+test "observations that are too small to keep are refused, and the earlier ones stay" {
+  with_server(() => {
+    ann = join("ann")
+    project = add_project(ann)
+    _ = observe(ann, project, [11, 21, 31])
+    path = scenes.add_run(ann, project, scenes.new_run("CESM2"))
+    expect scenes.becomes_corrected(ann, path)
+
+    tiny: List<List<F64>> = [[1e-10, 2e-10, 4e-10], [0, -0.00000099]]
+    for values in tiny {
+      refused = observe(ann, project, values)
+      expect refused.status() == 400 and refused.contains("values")
+      expect refused.contains("use a unit that gives larger numbers")
+      expect test_db.rows("select 1 from observations where amounts = '\{11,21,31}'").size == 1
+      expect ann.get("{path}/corrected.csv").body.lines()[1] == "2050-01-01,25,26"
+    }
+
+    usable: List<List<F64>> = [[0, 0], [0, 1e-20, 0.000001], [-0.000001]]
+    for values in usable { expect observe(ann, project, values).status() == 204 }
+  })
+}
+
 test "a project holds 1,000 variables, and a full one can still replace them" {
   with_server(() => {
     ann = join("ann")

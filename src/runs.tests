@@ -35,6 +35,8 @@ test "one bad run keeps its whole batch out, and the error says which" {
       (new_run("UKESM1").replace("1990", "1980"), 400, "runs[1].training.dates[0]"),
       (new_run("UKESM1").replace("2050", "2071"), 400, "runs[1].future.dates[0]"),
       (new_run("UKESM1", training: []), 400, "runs[1].training.values"),
+      (new_run("UKESM1", training: [3e-10]), 400, "runs[1].training.values"),
+      (new_run("UKESM1", future: [3e-10]), 400, "runs[1].future.values"),
     ] {
       refused = push(ann, project, [new_run("MIROC6"), bad])
       expect refused.status() == status and refused.contains(message)
