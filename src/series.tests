@@ -17,3 +17,33 @@ test "a series that's empty, uneven, or has a gap or a fill value is refused" {
   )
   expect json.decode<Series>(text) fails json.Error { .. }
 }
+
+fn decoded(values: [F64]) -> Series? {
+  dates: List<Text> = values.map(_ => "1990-01-01")
+  json.try_decode<Series>(json.object().put("dates", dates).put("values", values).finish())
+}
+
+fn largest_magnitude(values: [F64]) -> F64 {
+  var largest = 0.0
+  for value in values { largest = max(largest, value.abs()) }
+  largest
+}
+
+type Digits = Int where -999 <= it <= 999
+type Power = Int where -14 <= it <= 0
+type Numbers = List<(Digits, Power)> where it.size >= 1
+
+test "a series is kept to three digits of its largest value, or else refused" (numbers: Numbers) {
+  for unit in [0, -3, -6, -9, -300] {
+    values = numbers.map(((digits, power)) => {
+      "{digits}e{power + unit}".to_float() else panic("a float")
+    })
+
+    largest = largest_magnitude(values)
+    if decoded(values) is some(series) {
+      for at, kept in series.amounts() { expect (F64(kept) - values[at]).abs() <= largest / 1_000 }
+    }
+
+    expect (decoded(values) is none) == (0 < largest < 0.000001)
+  }
+}
