@@ -1,9 +1,6 @@
 # Notes
 
 ## Open questions about the spec
-- **Are nine decimal places enough?** Smaller digits are rounded away with no warning. Rain in
-  kg/m²/s keeps about four digits, and a series of mixing ratios near 1e-10 becomes all zeros, raw
-  and corrected. The service could refuse such a series, or keep more places.
 - **Should a fill value such as -9999 be refused?** It's taken as a real value. One in the
   observations becomes their minimum, so a run's lowest values are corrected to about -9999.
   An upload could name its fill value, or a variable could have a range.

@@ -67,7 +67,8 @@ default. One mapping serves all seasons.
 
 Uploaded values are read as 64-bit floats and rounded to nine decimal places, so send small
 quantities in a larger unit, such as mm/day. From there the arithmetic is decimal: an offset is
-exact, and an interpolation is rounded down at the ninth place.
+exact, and an interpolation is rounded down at the ninth place. A series whose largest magnitude is
+above zero and below 0.000001 gets 400, since little of it would be left.
 
 ## Routes
 

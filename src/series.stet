@@ -23,7 +23,14 @@ pub type Variable = Text
 type Reading = F64 where -1e9 <= it <= 1e9
 
 // This is over 500 years of daily values.
-type Readings = List<Reading> where 1 <= it.size <= 200_000
+type Readings = List<Reading>
+  where 1 <= it.size <= 200_000,
+    not is_too_small(it), "are all too near zero to keep, so use a unit that gives larger numbers"
+
+// Whether rounding to nine places would leave little or nothing of these.
+fn is_too_small(readings: [Reading]) -> Bool {
+  readings.all(reading => reading.abs() < 0.000001) and readings.any(reading => reading != 0)
+}
 
 pub data Series { dates: List<Day>, values: Readings }
   where dates.size == values.size, "must have as many dates as values"
