@@ -58,6 +58,18 @@ test "observations that are too small to keep are refused, and the earlier ones 
   })
 }
 
+test "observations with the fill value -9999 are refused, and the error says where it is" {
+  with_server(() => {
+    ann = join("ann")
+    project = add_project(ann)
+    refused = observe(ann, project, [8, -9999, 21])
+    expect refused.status() == 400 and refused.contains("values[1]")
+    expect refused.contains("leave missing days out")
+    expect test_db.rows("select 1 from observations").is_empty()
+    expect observe(ann, project, [-9999.5, -999, 9999]).status() == 204
+  })
+}
+
 test "a project holds 1,000 variables, and a full one can still replace them" {
   with_server(() => {
     ann = join("ann")

@@ -37,6 +37,12 @@ test "one bad run keeps its whole batch out, and the error says which" {
       (new_run("UKESM1", training: []), 400, "runs[1].training.values"),
       (new_run("UKESM1", training: [3e-10]), 400, "runs[1].training.values"),
       (new_run("UKESM1", future: [3e-10]), 400, "runs[1].future.values"),
+      (new_run("UKESM1", training: [-9999]), 400, "runs[1].training.values[0]"),
+      (
+        new_run("UKESM1", future: [15, -9999]).replace("-9999", "-9999.0"),
+        400,
+        "runs[1].future.values[1]",
+      ),
     ] {
       refused = push(ann, project, [new_run("MIROC6"), bad])
       expect refused.status() == status and refused.contains(message)
