@@ -1,3 +1,5 @@
+import sim
+
 expect rounded(287.34999999999997) == 287.35
 expect rounded(1.23456e-5) == 0.000012346
 expect rounded(5e-324) == 0
@@ -45,5 +47,22 @@ test "a series is kept to three digits of its largest value, or else refused" (n
     }
 
     expect (decoded(values) is none) == (0 < largest < 0.000001)
+  }
+}
+
+test "a series is refused just where it has -9999, however that's written" (numbers: Numbers) {
+  fills = ["-9999", "-9999.000", "-9.999e3", "-99990E-1"]
+  others = ["9999", "-999", "-99999", "-9999.5", "-9999.0000000001", "-9998.9999999999"]
+  at = Sim.below(numbers.size)
+  for marker in fills[..] + others[..] {
+    var values = numbers.map(((digits, power)) => "{digits}e{power}")
+    values[at] = marker
+    dates = values.map(_ => `"1990-01-01"`)
+    text = "\{\"dates\":[{dates.join(",")}],\"values\":[{values.join(",")}]}"
+    if fills.has(marker) {
+      expect json.decode<Series>(text) fails e and e.path == "values[{at}]"
+    } else {
+      expect json.decode<Series>(text).values.size == numbers.size
+    }
   }
 }
