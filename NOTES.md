@@ -1,9 +1,6 @@
 # Notes
 
 ## Open questions about the spec
-- **Should a fill value such as -9999 be refused?** It's taken as a real value. One in the
-  observations becomes their minimum, so a run's lowest values are corrected to about -9999.
-  An upload could name its fill value, or a variable could have a range.
 
 ## Rules that must always hold
 1. A larger value is never corrected to less than a smaller one.
@@ -34,8 +31,10 @@
   values in its period. The two training series needn't have the same dates or length.
 - Dates may come in any order and may repeat, and a download keeps the order of the upload.
   February may have 30 days, as it does in a model's 360-day calendar.
-- A value has to be within a billion of zero. A null is refused, and so is a fill value of 1e20, but
-  not one of -9999. Leave missing days out.
+- A value has to be within a billion of zero. A null is refused, and so is a fill value of 1e20.
+- The refusals of -9999 and of a tiny series judge the 64-bit floats that were sent, before they're
+  rounded to nine places. So -9999.0000000001 is accepted, and 1e-400 counts as zero.
+- Series that were saved before those two refusals still open, and are still corrected.
 - A variable is named by up to 100 letters, digits, underscores and hyphens, and its case matters.
   A model, a scenario and a realization each have up to 100 bytes.
 - Pushing a run whose model, scenario, variable, realization and period are already registered gets

@@ -70,6 +70,9 @@ quantities in a larger unit, such as mm/day. From there the arithmetic is decima
 exact, and an interpolation is rounded down at the ninth place. A series whose largest magnitude is
 above zero and below 0.000001 gets 400, since little of it would be left.
 
+Leave missing days out. A value of exactly -9999 gets 400, but any other marker within a billion of
+zero, such as -999, is taken as real.
+
 ## Routes
 
 `P` stands for `/projects/:project`. A role includes those before it: viewer, editor, owner. Whoever
@@ -153,6 +156,7 @@ Only tested:
 - That an upgrade corrects again the runs that had too few quantiles, and no others.
 - That a crowd of writes to a busy project holds up no other project, and that a project can be
   deleted or corrected again when that takes minutes. A held lock stands in for a large project.
+- That a series is refused if it's too small to keep or has -9999, and still opens if it's already saved.
 - The limits on a series' values, a batch's runs, a project's runs and variables, and someone's projects.
 
 Checked by the database at every commit, whichever route, job or other program made it:

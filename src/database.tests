@@ -166,3 +166,24 @@ test "an upgrade corrects again each run of over 101 training values, and shows 
     expect test_db.rows("select model from run where revision = 0") == [[some("M100")]]
   })
 }
+
+test "saved series that would now be refused are still corrected" {
+  with_server(() => {
+    ann = join("ann")
+    path = add_run(ann, add_project(ann), new_run("CESM2"))
+    with db.Pool = db.new_pool(), db.Db = test_db.of_scene() {
+      db.transaction(tx => {
+        tx.execute(db.unchecked("""
+          insert into observations select project, 'tas', training_dates, array[-9999, 8, 21] from run
+          """))
+        tx.execute(db.unchecked("""
+          update run set status = 'pending',
+            training_amounts = array[0, 1e-9, 2e-9], future_amounts = array[-9999]
+          """))
+      })
+    }
+
+    expect becomes_corrected(ann, path)
+    expect ann.get("{path}/corrected.csv").body.lines()[1] == "2050-01-01,-9999,-19998"
+  })
+}

@@ -20,7 +20,8 @@ pub type Variable = Text
     "must be 1 to 100 letters, digits, underscores or hyphens"
 
 // Scripts send floats, with more digits than an Amount has.
-type Reading = F64 where -1e9 <= it <= 1e9
+type Reading = F64
+  where -1e9 <= it <= 1e9, it != -9999, "is the fill value -9999, so leave missing days out"
 
 // This is over 500 years of daily values.
 type Readings = List<Reading>
