@@ -52,6 +52,41 @@ test "scripts that wait to push to a busy project don't hold up anyone else" {
   })
 }
 
+test "40 editors who each wait to delete a run don't hold up anyone else" {
+  with_server(() => {
+    (ann, bo) = (join("ann"), join("bo"))
+    (project, his) = (add_project(ann), add_project(bo))
+    _ = add_run(ann, project, new_run("bulk"))
+    editors = List.filled_by(40, i => join("editor{i}"))
+    for i in 0..40 { _ = scenes.set_role(ann, project, "editor{i}", "editor") }
+    runs = List.filled_by(40, i => add_run(ann, project, new_run("M{i}")))
+    _ = tasks.map_index(43, i => match i {
+      0 => hold_bulk(10s)
+      1 => {
+        wait(1s)
+        expect observe(ann, project, [1]).status() == 204
+      }
+      2 => {
+        wait(6s)
+        expect time_of(() => expect bo.get("{his}/runs").status() == 200) < 1s
+        expect time_of(() => expect observe(bo, his, [1]).status() == 204) < 1s
+      }
+      else => {
+        wait(2s)
+        expect editors[i - 3].delete(runs[i - 3]).status() == 204
+      }
+    })
+
+    expect test_db.rows("select model from run") == [[some("bulk")]]
+  })
+}
+
+fn time_of(call: fn()) -> Duration {
+  began = Clock.now()
+  call()
+  Clock.now() - began
+}
+
 // At 14 ms for each of the largest runs, the fullest project takes over two minutes to delete.
 test "a project whose runs take five minutes to change can be corrected again, and deleted" {
   with_server(() => {
