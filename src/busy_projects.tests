@@ -138,7 +138,14 @@ table statuses(write: Write) -> (Int, Int) {
 }
 
 // A project with a bulk, and the paths of some other things in it.
-data Lab { owner: TestClient, project: Text, run: Text, member: Text, key: Text }
+data Lab {
+  owner: TestClient,
+  name: Text = "ann",
+  project: Text,
+  run: Text,
+  member: Text,
+  key: Text,
+}
 
 fn Lab.new() -> Lab {
   (owner, _) = (join("ann").with_timeout(10m), join("cy"))
@@ -154,6 +161,13 @@ fn Lab.new() -> Lab {
   }
 }
 
+// Returns the same lab, whose writes are sent by a new owner.
+fn Lab.with_new_owner(self, name: Str) -> Lab {
+  owner = join(name).with_timeout(10m)
+  _ = scenes.set_role(@owner, @project, name, "owner")
+  Lab { ..self, owner, name }
+}
+
 // Returns the reply's status.
 fn Lab.send(self, write: Write) -> Int {
   reply = match write {
@@ -162,7 +176,7 @@ fn Lab.send(self, write: Write) -> Int {
     :delete_run => @owner.delete(@run)
     :set_role => scenes.set_role(@owner, @project, "cy", "editor")
     :remove_member => @owner.delete(@member)
-    :add_key => scenes.request_key(@owner, @project, "ann")
+    :add_key => scenes.request_key(@owner, @project, @name)
     :revoke_key => @owner.delete(@key)
     :delete_project => @owner.delete(@project)
   }
@@ -180,10 +194,11 @@ test "no write is refused because its project's other runs are slow to change" {
 
 // The crowd is larger than the server's 16 connections to the database.
 test "a crowd of writes to a busy project is served in the end, and holds up no other project" {
-  write = each(Write.all)
+  (write, people) = (each(Write.all), each(1, 20))
   with_server(() => {
     (lab, bo) = (Lab(), join("bo"))
     his = add_project(bo)
+    senders = [copy lab] + List.filled_by(people - 1, n => lab.with_new_owner("owner{n}"))
     _ = tasks.map_index(4, i => match i {
       0 => hold_bulk(15s)
       1 => {
@@ -193,7 +208,7 @@ test "a crowd of writes to a busy project is served in the end, and holds up no 
       2 => {
         wait(3s)
         (first, again) = statuses(write)
-        expect tasks.map_index(20, _ => lab.send(write)).sorted()
+        expect tasks.map_index(20, n => senders[n % people].send(write)).sorted()
           == [first] + List.filled(19, again)
       }
       else => {
@@ -227,19 +242,59 @@ test "a write that has waited 25 s for its turn is refused, and saves nothing" {
   })
 }
 
-test "neither a slow upload nor a stranger's slow write holds up a project's other writes" {
+test "neither a slow upload nor anyone's slow write holds up a project's other writes" {
   write = each(Write.observe, :push, :set_role)
   with_server(() => {
     lab = Lab()
     (sender, stranger) = (lab.owner.with_slow_body(20s), join("bo").with_slow_body(20s))
-    _ = tasks.map_index(4, i => match i {
+    member = lab.with_new_owner("di").owner.with_slow_body(20s)
+    _ = tasks.map_index(5, i => match i {
       0 => expect observe(sender, lab.project, [1], "pr").status() == 204
       1 => expect push(sender, lab.project, [new_run("slow")]).status() == 201
       2 => expect scenes.set_role(stranger, lab.project, "bo", "owner").status() == 404
+      3 => expect scenes.set_role(member, lab.project, "di", "editor").status() == 204
       else => {
         wait(2s)
         began = Clock.now()
         expect lab.send(write) == statuses(write).0 and Clock.now() - began < 1s
+      }
+    })
+  })
+}
+
+// The database is slowed, so these would take many seconds if they took turns with the member's.
+test "a crowd of strangers' writes doesn't delay a member's" {
+  write = each(Write.delete_run, :set_role, :push)
+  with_server(() => {
+    lab = Lab()
+    strangers = List.filled_by(4, n => join("stranger{n}"))
+    scenarios.set_peer("sql", :slow(20ms))
+    _ = tasks.map_index(101, i => if i < 100 {
+      expect strangers[i % 4].delete(lab.run).status() == 404
+    } else {
+      wait(1s)
+      expect time_of(() => expect lab.send(write) == statuses(write).0) < 1s
+    })
+  })
+}
+
+test "a new key doesn't wait for a busy project, even behind another member's write" {
+  with_server(() => {
+    lab = Lab()
+    second = lab.with_new_owner("di")
+    _ = tasks.map_index(4, i => match i {
+      0 => hold_bulk(10s)
+      1 => {
+        wait(1s)
+        expect lab.send(:observe) == 204
+      }
+      2 => {
+        wait(2s)
+        expect lab.send(:delete_run) == 204
+      }
+      else => {
+        wait(3s)
+        expect time_of(() => expect second.send(:add_key) == 201) < 2s
       }
     })
   })
