@@ -13,7 +13,8 @@
 7. A bulk upload is saved whole or not at all.
 8. An upload saves nothing once its sender has lost the right to upload, even if it had already begun.
 9. In a download, each date stays with its own raw and corrected value.
-10. Scripts that are waiting to write to a busy project don't hold up other projects.
+10. Writes that wait for one project never hold up another, however many people send them. A stranger
+    can't delay a member's write.
 11. A project that's within the limits can be deleted, and can have its observations replaced.
 12. If a run has over 100 training values, all different at nine places, and there are just as many
     observations, correcting those training values gives back exactly the observations, rank for rank.

@@ -154,8 +154,9 @@ Only tested:
 - That a batch is saved whole, and that a run ends up corrected from the latest observations,
   through races, crashes and lost replies.
 - That an upgrade corrects again the runs that had too few quantiles, and no others.
-- That a crowd of writes to a busy project holds up no other project, and that a project can be
-  deleted or corrected again when that takes minutes. A held lock stands in for a large project.
+- That a crowd of writes to a busy project, from one member or many, holds up no other project, that
+  strangers don't delay a member's write, and that a project can be deleted or corrected again when
+  that takes minutes. A held lock stands in for a large project.
 - That a series is refused if it's too small to keep or has -9999, and still opens if it's already saved.
 - The limits on a series' values, a batch's runs, a project's runs and variables, and someone's projects.
 

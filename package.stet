@@ -10,7 +10,7 @@ limits src/main.stet
   only src/corrections may use src/access.pending_runs
 
   // An opt-out could reach a project's rows with no membership.
-  only src/access may use api_keys_sql.tenant, members_sql.member_names
+  only src/access may use api_keys_sql.tenant, members_sql.member_names, http.any_owner
   only src/access, src/upload_keys may use idempotency_sql.write
   only src/corrections may use jobs_sql.run_due_as_owner
   only src/runs may use http.Response.any_repeat

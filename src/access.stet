@@ -42,6 +42,15 @@ spec fn stands_for(member: auth.Owner, caller: SignedIn<Text>) -> Bool {
   any SignedIn<Text>.owner(asked) returned owner { asked.id == caller.id and owner.id == member.id }
 }
 
+// For choosing a queue before the caller is admitted. It takes no lock, and lets nobody in.
+pub fn is_member(account_id: Str, project_id: Str) -> Bool {
+  _ = Seats.admit(http.any_owner(account_id), project_id) catch error.Error { status: 404, .. } {
+    return false
+  }
+
+  true
+}
+
 // A member of the project in the path. Anyone else gets 404, as if it didn't exist. In a change,
 // admitting them also locks the project, so its writes take turns.
 pub check Member { id: Text, project: owned.Tenant, role: Role }

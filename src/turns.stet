@@ -4,6 +4,10 @@ import error
 import server/http
 import server/owned
 import server/slots
+import ./access
+
+// The largest body of any request but an upload.
+pub const max_body = 65_536
 
 // This leaves a request some of its 30 seconds for the write itself.
 const longest_wait = 25s
@@ -27,23 +31,35 @@ const uploads: [Str] = [
   "POST /projects/:project/runs",
 ]
 
-// Queues a project's other writes, which are given a connection before their handler begins. The
-// caller hasn't been admitted yet, so each has their own queue, and a stranger can't delay a
-// member.
+// This doesn't take the project's lock, and would hold up a queue while it checks a password.
+const add_key: Str = "POST /projects/:project/keys"
+
+// Queues a project's other writes, which are given a connection before their handler begins. Its
+// members share a queue. Anyone else has their own, so a stranger can't delay a member.
 pub data QueuedWrites {}
 
 pub QueuedWrites is http.Order<Text> {
   fn answer(self, edit arrived: http.Arrived<Text>, steps: http.OrderSteps<Text>) -> http.Response {
     arrived.require_path()
     route = arrived.require_route()
-    queue = queue_for(edit arrived, route) else return arrived.run(steps, route)
+    queue = queue_for(edit arrived, steps, route) else return arrived.run(steps, route)
     wait_in(queue, () => arrived.run(steps, route))
   }
 }
 
-fn queue_for(edit arrived: http.Arrived<Text>, route: http.Match) -> Text? {
-  if not route.writes or uploads.has("{route.method} {arrived.pattern(route)}") { return none }
+fn queue_for(
+  edit arrived: http.Arrived<Text>,
+  steps: http.OrderSteps<Text>,
+  route: http.Match,
+) -> Text? {
+  name = "{route.method} {arrived.pattern(route)}"
+  if not route.writes or uploads.has(name) { return none }
   caller = try arrived.caller()
-  (_, project) = try arrived.values(route).first_where(((name, _)) => name == "project")
-  "writes by {caller} to {project}"
+  project: Text = (try arrived.values(route).first_where(((key, _)) => key == "project")).1
+
+  // A slow sender mustn't hold up the rest. If the body is too large, `run` refuses it later.
+  arrived.read_body(steps, max_body) catch error.Error { status: 413, .. } {}
+
+  is_shared = name != add_key and access.is_member(caller, project)
+  if is_shared { "writes to {project}" } else { "writes by {caller} to {project}" }
 }
