@@ -299,3 +299,27 @@ test "a new key doesn't wait for a busy project, even behind another member's wr
     })
   })
 }
+
+// A session can't end in the middle of one of its writes.
+test "logouts that wait for a slow change don't hold up anyone else" {
+  with_server(() => {
+    (lab, bo) = (Lab(), join("bo"))
+    _ = tasks.map_index(23, i => match i {
+      0 => hold_bulk(15s)
+      1 => {
+        wait(1s)
+        expect lab.send(:observe) == 204
+      }
+      2 => {
+        wait(8s)
+        expect time_of(() => expect bo.get("/runs").status() == 200) < 2s
+      }
+      else => {
+        wait(3s)
+        expect lab.owner.post("/logout", "").status() == 204
+      }
+    })
+
+    expect lab.owner.get("/runs").status() == 401
+  })
+}
