@@ -6,6 +6,7 @@ import server/members
 import server/members_sql
 import server/verbs { Verbs }
 import ./database { accounts }
+import ./turns
 
 pub fn add_routes(edit router: http.Router<Text>) {
   router.write("POST /logout", log_out)
@@ -34,5 +35,5 @@ fn log_in(_: Anyone<NoLimit>, request: Request) -> Response {
 }
 
 fn log_out(caller: SignedIn<Text>, request: Request) -> Response {
-  members.log_out(request, caller, accounts)
+  turns.log_out(caller.id, () => members.log_out(request, caller, accounts))
 }

@@ -26,6 +26,11 @@ pub fn upload(
   wait_in("uploads to {project.id}", save)
 }
 
+// A logout waits for its session's writes to end, and so may wait for a busy project.
+pub fn log_out(account_id: Str, end: fn() -> http.Response fails error.Error) -> http.Response {
+  wait_in("logouts by {account_id}", end)
+}
+
 const uploads: [Str] = [
   "PUT /projects/:project/observations/:variable",
   "POST /projects/:project/runs",
