@@ -44,6 +44,9 @@
 - If its sender's role changes while an upload is waiting to be saved, it gets 404.
 - A project's writes take turns. One that waits too long, which is 25 to 30 seconds, gets 503 and
   saves nothing, so send it again. So does a logout that waits that long for its session's write.
+- A write gets that 503 at once if its project's queue is full, so that other projects have room. In
+  each copy, a project's uploads may hold an eighth of the memory limit in bodies. They, and its other
+  changes, may each hold a quarter of the slots for long requests: 768 with 1 GB, and more with more.
 - An upload has at most 32 MiB and 1,000 runs, and a series has 1 to 200,000 values.
 - A project has at most 10,000 runs and 1,000 observed variables. Someone who is in 100 projects
   that they created can't create another.

@@ -108,7 +108,8 @@ A script that may retry an upload should send an `idempotency-key` header, so th
 first reply.
 
 In a project that has thousands of long runs, replacing observations or deleting the project can take
-minutes. Each is allowed 30, so give the client and any proxy as long.
+minutes. Each is allowed 30, so give the client and any proxy as long. Meanwhile the project's other
+writes wait. One that gets 503 `project_busy` has saved nothing, so send it again.
 
 ## What's proved and what's tested
 
@@ -156,7 +157,8 @@ Only tested:
 - That an upgrade corrects again the runs that had too few quantiles, and no others.
 - That a crowd of writes to a busy project, from one member or many, holds up no other project, that
   strangers don't delay a member's write, and that a project can be deleted or corrected again when
-  that takes minutes. A held lock stands in for a large project.
+  that takes minutes. A held lock stands in for a large project. The largest crowd is 3,500 writes
+  of one kind, on the built server.
 - That a series is refused if it's too small to keep or has -9999, and still opens if it's already saved.
 - The limits on a series' values, a batch's runs, a project's runs and variables, and someone's projects.
 

@@ -9,8 +9,12 @@ limits src/main.stet
   only src/access may use server/tables
   only src/corrections may use src/access.pending_runs
 
+  // These take a connection before the handler could queue, so they only suit a new project.
+  only src/projects may use verbs.Verbs.change
+  nobody may use verbs.Verbs.change_after, verbs.Verbs.change_then
+
   // An opt-out could reach a project's rows with no membership.
-  only src/access may use api_keys_sql.tenant, members_sql.member_names, http.any_owner
+  only src/access may use api_keys_sql.tenant, members_sql.member_names
   only src/access, src/upload_keys may use idempotency_sql.write
   only src/corrections may use jobs_sql.run_due_as_owner
   only src/runs may use http.Response.any_repeat

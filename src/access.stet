@@ -42,25 +42,16 @@ spec fn stands_for(member: auth.Owner, caller: SignedIn<Text>) -> Bool {
   any SignedIn<Text>.owner(asked) returned owner { asked.id == caller.id and owner.id == member.id }
 }
 
-// For choosing a queue before the caller is admitted. It takes no lock, and lets nobody in.
-pub fn is_member(account_id: Str, project_id: Str) -> Bool {
-  _ = Seats.admit(http.any_owner(account_id), project_id) catch error.Error { status: 404, .. } {
-    return false
-  }
-
-  true
-}
-
 // A member of the project in the path. Anyone else gets 404, as if it didn't exist. In a change,
 // admitting them also locks the project, so its writes take turns.
-pub check Member { id: Text, project: owned.Tenant, role: Role }
+pub check Member { caller: SignedIn<Text>, project: owned.Tenant, role: Role }
 
 pub Member is verbs.Caller<Text> {
   checks = ["member"]
 
   fn admit(take by: SignedIn<Text>, given: InProject, edit tx: Tx) -> Member {
     (project, membership) = find_seat(edit tx, by, given.project)
-    Member { id: by.id, project, role: membership.role }
+    Member { caller: by, project, role: membership.role }
   }
 }
 
@@ -73,9 +64,9 @@ fn Member.check_is_owner(self) {
   if @role is not :owner { fail error.forbidden() }
 }
 
-// Someone who may change the project's runs and observations. The project is locked until their
-// change commits.
-pub check Uploader { project: owned.Tenant }
+// Someone who may change the project's runs and observations. If they're admitted in a change, the
+// project is locked until it commits.
+pub check Uploader { caller: SignedIn<Text>, project: owned.Tenant }
 
 pub Uploader is verbs.Caller<Text> {
   checks = ["member", "viewer"]
@@ -83,7 +74,7 @@ pub Uploader is verbs.Caller<Text> {
   fn admit(take by: SignedIn<Text>, given: InProject, edit tx: Tx) -> Uploader {
     (project, membership) = find_seat(edit tx, by, given.project)
     membership.check_may_upload()
-    Uploader { project }
+    Uploader { caller: by, project }
   }
 }
 
@@ -120,14 +111,15 @@ pub fn upload<T: http.Input + Copy + Owned>(
   request: http.Request,
   project_id: Str,
   body: http.Later<T>,
+  body_size: Size,
   save: pure fn(Uploader, edit Tx, T) -> http.Response fails error.Error allowing marks.InTx,
 ) -> http.Response {
   (project, membership) = api_keys_sql.tenant<Membership>(caller, project_id, upload_scope)
   membership.check_may_upload()
   uploaded = request.compute(() => body.read())
-  turns.upload(project, () => idempotency_sql.write(request, caller, tx => {
+  turns.upload(project, body_size, () => idempotency_sql.write(request, caller, tx => {
     tx.lock(project)
-    save(Uploader { project }, edit tx, uploaded)
+    save(Uploader { caller, project }, edit tx, uploaded)
   }))
 }
 
@@ -142,6 +134,51 @@ pub KeyKeeper is verbs.Caller<Text> {
     if membership.role is not :owner { fail error.forbidden() }
     KeyKeeper { caller: by, project }
   }
+}
+
+// ## Changes other than uploads
+// A `write` route admits its caller with no lock. These wait for the project's turn, and admit them
+// again in the transaction, which takes the lock. They reply with 204.
+
+type Save<T> = pure fn(T, edit Tx) fails error.Error allowing marks.InTx
+
+pub fn Member.change(self, request: http.Request, save: Save<Member>) -> http.Response {
+  in_turn(
+    @caller,
+    @project,
+    request,
+    (path, tx) => save(Member.admit(@caller, path, edit tx), edit tx),
+  )
+}
+
+pub fn Uploader.change(self, request: http.Request, save: Save<Uploader>) -> http.Response {
+  in_turn(
+    @caller,
+    @project,
+    request,
+    (path, tx) => save(Uploader.admit(@caller, path, edit tx), edit tx),
+  )
+}
+
+pub fn KeyKeeper.change(self, request: http.Request, save: Save<KeyKeeper>) -> http.Response {
+  in_turn(
+    @caller,
+    @project,
+    request,
+    (path, tx) => save(KeyKeeper.admit(@caller, path, edit tx), edit tx),
+  )
+}
+
+fn in_turn(
+  caller: SignedIn<Text>,
+  project: owned.Tenant,
+  request: http.Request,
+  save: Save<InProject>,
+) -> http.Response {
+  turns.change(project, () => idempotency_sql.write(request, caller, tx => {
+    save(InProject { project: project.id }, edit tx)
+    http.empty(204)
+  }))
 }
 
 // ## Projects
@@ -198,7 +235,7 @@ pub fn Member.set_role(self, edit tx: Tx, account_id: Str, role: Role) {
 
 // An owner may remove anyone, and anyone may leave.
 pub fn Member.remove(self, edit tx: Tx, account_id: Str) {
-  if account_id != @id { @check_is_owner() }
+  if account_id != @caller.id { @check_is_owner() }
   tx.must_change("delete from {Seats.writable(@project)} where who = {account_id}")
 }
 

@@ -9,7 +9,7 @@ import ./database { accounts }
 import ./turns
 
 pub fn add_routes(edit router: http.Router<Text>) {
-  router.write("POST /logout", log_out)
+  router.with(turns.options, group => group.write("POST /logout", log_out))
 
   // These hash a password, so they get a longer time limit. server/members limits their rates.
   router.with(members.slow, group => {
@@ -34,6 +34,7 @@ fn log_in(_: Anyone<NoLimit>, request: Request) -> Response {
   members.log_in_by_name(request, accounts)
 }
 
+// A session can't end in the middle of one of its writes, so this may wait for a busy project.
 fn log_out(caller: SignedIn<Text>, request: Request) -> Response {
-  turns.log_out(caller.id, () => members.log_out(request, caller, accounts))
+  turns.personal("logouts", caller, () => members.log_out(request, caller, accounts))
 }

@@ -323,3 +323,39 @@ test "logouts that wait for a slow change don't hold up anyone else" {
     expect lab.owner.get("/runs").status() == 401
   })
 }
+
+// Its sender is admitted before it queues, but what counts is their role once it's their turn.
+test "a change that has queued is refused if its sender has been demoted meanwhile" {
+  write = each(Write.delete_run, :set_role, :remove_member, :revoke_key, :delete_project)
+  with_server(() => {
+    lab = Lab()
+    second = lab.with_new_owner("di")
+    _ = tasks.map_index(4, i => match i {
+      0 => hold_bulk(10s)
+      1 => {
+        wait(1s)
+        expect lab.send(:observe) == 204
+      }
+      2 => {
+        wait(2s)
+        expect scenes.set_role(lab.owner, lab.project, "di", "viewer").status() == 204
+      }
+      else => {
+        wait(3s)
+        expect second.send(write) == 403
+      }
+    })
+
+    expect lab.send(write) == 204
+  })
+}
+
+test "a change that's repeated under its idempotency key gets its first reply" {
+  write = each(Write.delete_run, :set_role, :remove_member, :revoke_key)
+  with_server(() => {
+    lab = Lab()
+    keyed = Lab { ..copy lab, owner: lab.owner.with_header("idempotency-key", "change 1") }
+    expect keyed.send(write) == 204 and keyed.send(write) == 204
+    expect lab.send(write) == statuses(write).1
+  })
+}

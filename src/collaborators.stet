@@ -2,16 +2,19 @@
 import error
 import json { Json }
 import server/db { Page, Tx }
-import server/http
+import server/http { Request, Response }
 import server/members_sql
 import server/owned
 import server/verbs { Verbs }
 import ./access { Collaborator, Member, Role }
+import ./turns
 
 pub fn add_routes(edit router: http.Router<Text>) {
   router.query("GET /projects/:project/members", list_collaborators)
-  router.change_after("POST /projects/:project/members", find_account, set_role)
-  router.change("DELETE /projects/:project/members/:id", remove_collaborator)
+  router.with(turns.options, group => {
+    group.write("POST /projects/:project/members", set_role)
+    group.write("DELETE /projects/:project/members/:id", remove_collaborator)
+  })
 }
 
 fn list_collaborators(
@@ -24,14 +27,12 @@ fn list_collaborators(
 
 data Grant is Json { name: Text, role: Role }
 
-// The library finds an account outside any transaction.
-fn find_account(_: Member, take _: http.CallKey, grant: Grant) -> (Text, Role) {
-  (error.found(members_sql.by_name(grant.name)).id, grant.role)
+fn set_role(caller: Member, request: Request, grant: Grant) -> Response {
+  // The library finds an account outside any transaction.
+  account = error.found(members_sql.by_name(grant.name))
+  caller.change(request, (member, tx) => member.set_role(edit tx, account.id, grant.role))
 }
 
-fn set_role(member: Member, edit tx: Tx, granted: (Text, Role)) {
-  (account_id, role) = granted
-  member.set_role(edit tx, account_id, role)
+fn remove_collaborator(caller: Member, request: Request, id: Str) -> Response {
+  caller.change(request, (member, tx) => member.remove(edit tx, id))
 }
-
-fn remove_collaborator(member: Member, edit tx: Tx, id: Str) { member.remove(edit tx, id) }

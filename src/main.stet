@@ -22,7 +22,6 @@ import ./observations
 import ./projects
 import ./results
 import ./runs
-import ./turns
 import ./upload_keys
 
 // A route only reaches the runs and observations of a project that its caller has been found to be
@@ -84,7 +83,7 @@ fn main() {
   system.private_file_modes()
   host = settings.host("HOST") else "127.0.0.1"
   port = settings.port("PORT") else 8080
-  http_config = http.Config { max_body: turns.max_body }
+  http_config = http.Config { max_body: 65_536 }
 
   // Check the settings first, since a migration can't be undone.
   http_config.validate(host)
@@ -98,15 +97,7 @@ fn main() {
   with slots.Slots = slots.SlotTable.new() {
     cores.each(config.core_count(port), _ => {
       with Db = opened, session.Sessions = session_sql.in_db() {
-        http.serve(
-          host,
-          port,
-          http_config,
-          accounts.identify,
-          http.json_errors,
-          add_routes,
-          order: turns.QueuedWrites {},
-        )
+        http.serve(host, port, http_config, accounts.identify, http.json_errors, add_routes)
       }
     })
   }

@@ -37,8 +37,9 @@ fn upload_observations(
   project: Str,
   variable: Variable,
   body: Later<Series>,
+  sent: http.Body,
 ) -> Response {
-  access.upload(caller, request, project, body, (uploader, tx, observed) => {
+  access.upload(caller, request, project, body, sent.bytes.size, (uploader, tx, observed) => {
     replace_observations(uploader, edit tx, variable, observed)
     http.empty(204)
   })

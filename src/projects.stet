@@ -15,7 +15,7 @@ pub fn add_routes(edit router: http.Router<Text>) {
   router.change("POST /projects", add_project)
   router.read("GET /projects", list_projects)
   router.query("GET /projects/:project", show_project)
-  router.with(all_runs_options, group => group.change("DELETE /projects/:project", delete_project))
+  router.with(all_runs_options, group => group.write("DELETE /projects/:project", delete_project))
 }
 
 // For a route that may change all of a project's runs. The fullest project has some 50 GB of them,
@@ -52,7 +52,9 @@ fn show_project(member: Member, edit tx: Tx) -> Project {
   row.required(tx.one<Project>("select * from {member.readable_project()}"))
 }
 
-fn delete_project(member: Member, edit tx: Tx) { member.delete_project(edit tx) }
+fn delete_project(caller: Member, request: http.Request) -> http.Response {
+  caller.change(request, (member, tx) => member.delete_project(edit tx))
+}
 
 pub fn training_years(uploader: Uploader, edit tx: Tx) -> Years {
   row.required(tx.one<Years>("select first_year, last_year from {uploader.readable_project()}"))

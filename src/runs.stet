@@ -12,10 +12,11 @@ import ./calendar { Years }
 import ./corrections { Status }
 import ./projects
 import ./series { Series, Variable }
+import ./turns
 
 pub fn add_routes(edit router: http.Router<Text>) {
   router.query("GET /projects/:project/runs/:id", show_run)
-  router.change("DELETE /projects/:project/runs/:id", delete_run)
+  router.with(turns.options, group => group.write("DELETE /projects/:project/runs/:id", delete_run))
   router.with(series.upload_options, group => {
     group.write("POST /projects/:project/runs", push_runs)
   })
@@ -45,8 +46,9 @@ fn push_runs(
   request: Request,
   project: Str,
   body: Later<Batch>,
+  sent: http.Body,
 ) -> Response {
-  access.upload(caller, request, project, body, (uploader, tx, batch) => {
+  access.upload(caller, request, project, body, sent.bytes.size, (uploader, tx, batch) => {
     // A repeat is admitted too, and this reply has only ids, so it's safe to send again.
     http.json(201, json.encode(register(uploader, edit tx, batch))).any_repeat()
   })
@@ -108,6 +110,8 @@ fn show_run(member: Member, edit tx: Tx, id: Uuid) -> Run {
   error.found(tx.find<Run>(member.runs(), id))
 }
 
-fn delete_run(uploader: Uploader, edit tx: Tx, id: Uuid) {
-  tx.must_change("delete from {uploader.runs()} where id = {id}")
+fn delete_run(caller: Uploader, request: Request, id: Uuid) -> Response {
+  caller.change(request, (uploader, tx) => {
+    tx.must_change("delete from {uploader.runs()} where id = {id}")
+  })
 }

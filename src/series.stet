@@ -4,9 +4,11 @@ import json { Json }
 import server/http
 import ./calendar { Day, Years }
 import ./mapping { Amount, Samples, Value }
+import ./turns
 
 // For the routes that take series, which are the only ones that accept an upload key.
 pub const upload_options = http.Options {
+  ..turns.options,
   caller_kinds: ["_", "scoped"],
   max_body: 32 << 20,
   cpu: 10s,

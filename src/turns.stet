@@ -1,70 +1,65 @@
 // A project's writes take turns by a lock in the database, and each one that waits for that holds a
 // connection. So they queue here first, or one busy project could take every other's connections.
+//
+// Join a project's queue once the caller has been admitted and the body has been read, so that
+// neither a stranger nor a slow sender holds up the rest. Join it in the handler, and not in an
+// `http.Order`, where a few hundred waiting requests keep the server from starting others.
 import error
+import runtime
 import server/http
 import server/owned
 import server/slots
-import ./access
 
-// The largest body of any request but an upload.
-pub const max_body = 65_536
+// For a route that queues. Naming the usual limit makes its requests long calls, which have
+// thousands of slots of their own, and so leave the few short ones to reads.
+pub const options = http.Options { time_limit: 30s }
 
 // This leaves a request some of its 30 seconds for the write itself.
 const longest_wait = 25s
 
-fn wait_in(queue: Str, write: fn() -> http.Response fails error.Error) -> http.Response {
-  slots.run_when_free(queue, () => 1, longest_wait, write)
-    else fail error.with_retry_after(error.unavailable(code: "project_busy"), 5s)
+fn busy() -> error.Error {
+  error.with_retry_after(error.unavailable(code: "project_busy"), 5s)
 }
 
-// A project's uploads share a queue, whichever keys they came with. Join it once the body has been
-// read, so that a slow sender doesn't hold up the rest.
+// A queue may fill a quarter of the long calls' slots, so a project's two leave half for the rest.
+fn wait_in(queue: Str, write: fn() -> http.Response fails error.Error) -> http.Response {
+  capacity = http.capacity() else panic("the server is running")
+  places = slots.Limit { name: "places", max_per_key: capacity.max_long_running.ceil_div(4) }
+  slots.try_run(places, queue, () => {
+    slots.run_when_free(queue, () => 1, longest_wait, write) else fail busy()
+  }) else fail busy()
+}
+
+// A project's uploads share a queue, whichever keys they came with.
 pub fn upload(
+  project: owned.Tenant,
+  body_size: Size,
+  save: fn() -> http.Response fails error.Error,
+) -> http.Response {
+  slots.run_when_free_by_size("bodies for {project.id}", body_size, room_for_bodies(), 0s, () => {
+    wait_in("uploads to {project.id}", save)
+  }) else fail busy()
+}
+
+// Half of what the server keeps for all bodies, which is a quarter of its memory, or else 512 MiB.
+fn room_for_bodies() -> Size {
+  memory = runtime.read(:memory_limit) else return 256 << 20
+  memory / 8
+}
+
+// Its other changes share a second, so that removing a member needn't wait for every upload.
+pub fn change(
   project: owned.Tenant,
   save: fn() -> http.Response fails error.Error,
 ) -> http.Response {
-  wait_in("uploads to {project.id}", save)
+  wait_in("changes to {project.id}", save)
 }
 
-// A logout waits for its session's writes to end, and so may wait for a busy project.
-pub fn log_out(account_id: Str, end: fn() -> http.Response fails error.Error) -> http.Response {
-  wait_in("logouts by {account_id}", end)
-}
-
-const uploads: [Str] = [
-  "PUT /projects/:project/observations/:variable",
-  "POST /projects/:project/runs",
-]
-
-// This doesn't take the project's lock, and would hold up a queue while it checks a password.
-const add_key: Str = "POST /projects/:project/keys"
-
-// Queues a project's other writes, which are given a connection before their handler begins. Its
-// members share a queue. Anyone else has their own, so a stranger can't delay a member.
-pub data QueuedWrites {}
-
-pub QueuedWrites is http.Order<Text> {
-  fn answer(self, edit arrived: http.Arrived<Text>, steps: http.OrderSteps<Text>) -> http.Response {
-    arrived.require_path()
-    route = arrived.require_route()
-    queue = queue_for(edit arrived, steps, route) else return arrived.run(steps, route)
-    wait_in(queue, () => arrived.run(steps, route))
-  }
-}
-
-fn queue_for(
-  edit arrived: http.Arrived<Text>,
-  steps: http.OrderSteps<Text>,
-  route: http.Match,
-) -> Text? {
-  name = "{route.method} {arrived.pattern(route)}"
-  if not route.writes or uploads.has(name) { return none }
-  caller = try arrived.caller()
-  project: Text = (try arrived.values(route).first_where(((key, _)) => key == "project")).1
-
-  // A slow sender mustn't hold up the rest. If the body is too large, `run` refuses it later.
-  arrived.read_body(steps, max_body) catch error.Error { status: 413, .. } {}
-
-  is_shared = name != add_key and access.is_member(caller, project)
-  if is_shared { "writes to {project}" } else { "writes by {caller} to {project}" }
+// For a write that takes no project's lock, but may wait for another by the same person.
+pub fn personal(
+  what: Str,
+  caller: http.SignedIn<Text>,
+  save: fn() -> http.Response fails error.Error,
+) -> http.Response {
+  wait_in("{what} by {caller.id}", save)
 }

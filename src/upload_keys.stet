@@ -4,7 +4,7 @@ import json { Json }
 import server/account
 import server/api_keys_sql { Key }
 import server/auth
-import server/db { Page, Tx }
+import server/db { Page }
 import server/http { Request, Response }
 import server/idempotency_sql
 import server/members
@@ -13,11 +13,12 @@ import server/owned
 import server/verbs { Verbs }
 import ./access { KeyKeeper }
 import ./database { accounts }
+import ./turns
 
 pub fn add_routes(edit router: http.Router<Text>) {
   router.with(members.slow, group => group.write("POST /projects/:project/keys", add_key))
   router.read("GET /projects/:project/keys", list_keys)
-  router.change("DELETE /projects/:project/keys/:id", revoke_key)
+  router.with(turns.options, group => group.write("DELETE /projects/:project/keys/:id", revoke_key))
 }
 
 type Label = Text where 1 <= it.char_count() <= 200
@@ -25,6 +26,10 @@ data NewKey is Json { label: Label, password: account.Password }
 
 // A key outlasts its session, so this needs the password. The reply is the only time it's shown.
 fn add_key(keeper: KeyKeeper, request: Request, new: NewKey) -> Response {
+  turns.personal("new keys", keeper.caller, () => confirm_and_add(keeper, request, new))
+}
+
+fn confirm_and_add(keeper: KeyKeeper, request: Request, new: NewKey) -> Response {
   members.confirm_caller(request, keeper.caller, new.password, accounts)
   idempotency_sql.write(request, keeper.caller, tx => {
     token = auth.new_prefixed_token("key_")
@@ -39,6 +44,6 @@ fn list_keys(keeper: KeyKeeper, paging: owned.Wanted<100>) -> Page<Key> {
   api_keys_sql.list(keeper.project, paging.page(), members_sql.account_of)
 }
 
-fn revoke_key(keeper: KeyKeeper, edit tx: Tx, id: Str) {
-  api_keys_sql.revoke(edit tx, keeper.project, id)
+fn revoke_key(caller: KeyKeeper, request: Request, id: Str) -> Response {
+  caller.change(request, (keeper, tx) => api_keys_sql.revoke(edit tx, keeper.project, id))
 }

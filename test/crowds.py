@@ -1,6 +1,5 @@
 #!/usr/bin/env python3
 """Sends a busy project more writes than the built server has room for, and uses another meanwhile."""
-import collections
 import http.client
 import json
 import os
@@ -20,8 +19,8 @@ def encoded(body):
     return json.dumps(body, separators=(",", ":")).encode()
 
 
-def send(token, method, path, body=None, timeout=60):
-    connection = http.client.HTTPConnection(ADDRESS, timeout=timeout)
+def send(token, method, path, body=None):
+    connection = http.client.HTTPConnection(ADDRESS, timeout=60)
     headers = {"content-type": "application/json"}
     if token:
         headers["authorization"] = f"Bearer {token}"
@@ -36,8 +35,8 @@ def reply_to(connection):
     return reply.status, json.loads(text) if text else {}
 
 
-def call(token, method, path, body=None, timeout=60):
-    status, reply = reply_to(send(token, method, path, body, timeout))
+def call(token, method, path, body=None):
+    status, reply = reply_to(send(token, method, path, body))
     assert status < 300, (method, path, status, reply)
     return reply
 
@@ -97,17 +96,18 @@ def check_crowd(owners, kind, size):
     with hold_runs(busy):
         slow = send(tokens[0], "PUT", f"{busy}/observations/pr", encoded(series(1990)))
         time.sleep(0.5)
-        # These time out unless they're served while the crowd still waits.
-        crowd = [send(tokens[n % len(tokens)], *write, timeout=15) for n in range(size)]
+        began = time.monotonic()
+        crowd = [send(tokens[n % len(tokens)], *write) for n in range(size)]
         time.sleep(1)
-        call(owners["ann"], "GET", f"{other}/runs", timeout=10)
-        call(owners["ann"], *others_writes[kind][0], timeout=10)
+        call(owners["ann"], "GET", f"{other}/runs")
+        call(owners["ann"], *others_writes[kind][0])
+        assert time.monotonic() - began < 24, f"{kind} held up another project until it gave up"
 
     assert reply_to(slow)[0] == 204
     replies = [reply_to(connection) for connection in crowd]
-    served = [status for status, reply in replies if reply.get("code") != "project_busy"]
-    print(kind, collections.Counter(status for status, _ in replies))
-    assert min(served) < 300 and sorted(served)[1:] == [repeat_status] * (len(served) - 1), kind
+    first, *repeats = sorted(status for status, reply in replies if reply.get("code") != "project_busy")
+    assert first < 300 and set(repeats) == {repeat_status}, (kind, first, set(repeats))
+    assert len(repeats) >= size // 10, f"too few of {kind} were served"
 
 
 def wait_until_up():
