@@ -18,7 +18,7 @@ pub fn add_routes(edit router: http.Router<Text>) {
   router.with(all_runs_options, group => group.write("DELETE /projects/:project", delete_project))
 }
 
-// For a route that may change all of a project's runs. The fullest project has some 50 GB of them,
+// For a route that may change all of a project's runs. The fullest project has some 60 GB of them,
 // and takes minutes. This is also the longest that the library lets a transaction last.
 pub const all_runs_options = http.Options { time_limit: 30m }
 
