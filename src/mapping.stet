@@ -156,16 +156,6 @@ fn quantile_at(sorted: [Value], part: Size, whole: Size) -> Value {
 proof fn quantile_never_decreases(sorted: [Value], lower: Size, higher: Size, whole: Size) {
   require 1 <= sorted.size <= 1 << 48, sorted.is_sorted(), lower <= higher <= whole, whole >= 1
   claim quantile_at(sorted, lower, whole) <= quantile_at(sorted, higher, whole)
-
-  (early, late) = ((sorted.size - 1) * lower, (sorted.size - 1) * higher)
-  prove 0 <= early <= late <= (sorted.size - 1) * whole
-  if early / whole < late / whole {
-    prove quantile_at(sorted, lower, whole) <= sorted[early / whole + 1]
-    prove sorted[early / whole + 1] <= sorted[late / whole]
-    prove sorted[late / whole] <= quantile_at(sorted, higher, whole)
-  } else {
-    prove early / whole == late / whole and early % whole <= late % whole
-  }
 }
 
 pub proof fn order_is_ignored(
