@@ -17,9 +17,10 @@ The service belongs on a network of trusted people. Anyone who can reach it may 
 add any account to a project without asking its holder, and storage has no quota.
 
 To upgrade from a build that's older than the migration `require_quantile_for_each_value`, stop its
-copies first. The database refuses their corrections after that, and they won't start again. Before it
-listens, the new build discards the correction of each run that has over 101 training values, which
-can take minutes in a large database. Those runs are `pending` until they've been corrected again.
+copies first. They won't start again, and the database refuses a mapping that has too few quantiles.
+Before it listens, the new build discards the correction of each run that has over 101 training
+values, which takes about 8 s for 1,000 of the largest. Those runs are `pending` until they've been
+corrected again.
 
 ## An example
 
