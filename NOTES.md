@@ -4,29 +4,39 @@
 None.
 
 ## Rules that must always hold
-1. A larger value is never corrected to less than a smaller one.
-2. A value above the training maximum, or below the minimum, gets exactly that end's offset.
+1. Within a season, a larger value is never corrected to less than a smaller one.
+2. A value above its season's training maximum, or below the minimum, gets exactly that end's offset.
 3. The order of the samples never changes a result, even where quantiles are tied.
 4. Nobody is shown a run, or a count that includes one, from a project that they aren't in.
 5. An upload key reaches only its own project.
-6. A run that has observations always gets corrected, and never shows a correction from
-   observations that have since been replaced.
+6. A run that has observations always gets corrected, unless a future value falls in a season that
+   lacks training values or observations. Then it's `uncovered` until new ones or new seasons cover it.
 7. A bulk upload is saved whole or not at all.
 8. An upload saves nothing once its sender has lost the right to upload, even if it had already begun.
 9. In a download, each date stays with its own raw and corrected value.
 10. Writes that wait for one project never hold up another, however many people send them. A stranger
     can't delay a member's write.
-11. A project that's within the limits can be deleted, and can have its observations replaced.
-12. If a run has over 100 training values, all different at nine places, and there are just as many
+11. A project that's within the limits can be deleted, and can have its observations or seasons changed.
+12. If a season has over 100 training values, all different at nine places, and there are just as many
     observations, correcting those training values gives back exactly the observations, rank for rank.
 13. Nobody is shown a correction or a mapping that today's rule wouldn't give, even just after an upgrade.
+14. Each value gets exactly the correction that a run with only its season's training values and
+    observations would give it. No other season's samples ever change it.
+15. Once a change of seasons or observations has been answered, nobody is shown a download, mapping,
+    report or `uncovered` status that comes from the earlier ones.
+16. Each month is in exactly one of a variable's seasons, and no season is empty.
 
 ## Other rules
 - A tie gets the middle quantile, or the lower of the two in the middle. So if a model has more than
   twice as many dry days as were observed, its dry days all get a little rain.
 - A tied end's offset is minimum to minimum, or maximum to maximum.
 - Nothing is clipped, so an offset can take rainfall below zero. Values keep nine decimal places.
-- A run's period is the years of its future values. Its training values are only used to fit.
+- A run's period is the years of its future values. Its training values are only used to fit, and
+  in the monthly report.
+- `uncovered_months` has only the months that have future values, and not the rest of their seasons.
+  It's empty while the run is `pending` again.
+- The report's corrected means are those of the values as they're corrected, at nine places.
+- Choosing seasons leaves a variable's `uploaded_at` as it was.
 - A membership needs no acceptance, anyone may join, and storage has no quota.
 - A project's name and training years can't be changed, and its last owner can't leave or step down.
 - Observations and a run's training values have to be dated in the training years, and its future
