@@ -24,6 +24,10 @@ fn set_up_lab(name: Str) -> Customer {
 
   script = scenes.script_with(scenes.request_key(owner, project, name))
   _ = scenes.observe(owner, project, [11, 21, 31])
+  for seasons in [scenes.one_season, scenes.twelve_seasons] {
+    expect scenes.set_seasons(editor, project, seasons).status() == 204
+  }
+
   path = scenes.add_run(owner, project, scenes.new_run("{name}-1", future: [5, 25]))
   _ = scenes.add_run(script, project, scenes.new_run("{name}-2"))
 

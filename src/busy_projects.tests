@@ -122,6 +122,7 @@ fn behind_bulk(send: concurrent fn() -> Int) -> Int {
 type Write =
   | observe
   | push
+  | choose_seasons
   | delete_run
   | set_role
   | remove_member
@@ -131,10 +132,10 @@ type Write =
 
 // The status of a write, and of the same one when it's sent again.
 table statuses(write: Write) -> (Int, Int) {
-  :observe or :set_role => (204, 204)
-  :push                 => (201, 409)
-  :add_key              => (201, 201)
-  _                     => (204, 404)
+  :observe or :choose_seasons or :set_role => (204, 204)
+  :push                                    => (201, 409)
+  :add_key                                 => (201, 201)
+  _                                        => (204, 404)
 }
 
 // A project with a bulk, and the paths of some other things in it.
@@ -150,6 +151,7 @@ data Lab {
 fn Lab.new() -> Lab {
   (owner, _) = (join("ann").with_timeout(10m), join("cy"))
   project = add_project(owner)
+  _ = observe(owner, project, [1])
   _ = add_run(owner, project, new_run("bulk"))
   _ = scenes.set_role(owner, project, "cy", "viewer")
   Lab {
@@ -173,6 +175,7 @@ fn Lab.send(self, write: Write) -> Int {
   reply = match write {
     :observe => observe(@owner, @project, [1])
     :push => push(@owner, @project, [new_run("new")])
+    :choose_seasons => scenes.set_seasons(@owner, @project, scenes.twelve_seasons)
     :delete_run => @owner.delete(@run)
     :set_role => scenes.set_role(@owner, @project, "cy", "editor")
     :remove_member => @owner.delete(@member)
@@ -326,7 +329,8 @@ test "logouts that wait for a slow change don't hold up anyone else" {
 
 // Its sender is admitted before it queues, but what counts is their role once it's their turn.
 test "a change that has queued is refused if its sender has been demoted meanwhile" {
-  write = each(Write.delete_run, :set_role, :remove_member, :revoke_key, :delete_project)
+  write =
+    each(Write.choose_seasons, :delete_run, :set_role, :remove_member, :revoke_key, :delete_project)
   with_server(() => {
     lab = Lab()
     second = lab.with_new_owner("di")

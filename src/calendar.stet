@@ -4,6 +4,9 @@ import sql { Row }
 import time
 
 pub type Year = Int where 0 <= it <= 9_999
+pub type Month = Int where 1 <= it <= 12
+
+pub const months: List<Month> = [1, 2, 3, 4, 5, 6, 7, 8, 9, 10, 11, 12]
 
 // It includes both ends.
 pub data Years { first: Year, last: Year } where first <= last, "can't end before it begins"

@@ -151,5 +151,10 @@ pub Migrations is db.Schema {
       "validate_quantile_for_each_value",
       "alter table run validate constraint has_quantile_for_each_value",
     ),
+    // An older build would lose the seasons when it replaced the observations.
+    db.step(
+      "add_seasons",
+      "alter table observations add column seasons jsonb not null default '[[1,2,3,4,5,6,7,8,9,10,11,12]]'",
+    ).block_rollback(),
   ]
 }

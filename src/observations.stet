@@ -1,6 +1,7 @@
-// What was observed in a project's training years, with one series for each variable.
+// What was observed in a project's training years, with one series for each variable, and the
+// seasons that each is divided into.
 import error
-import json { Json }
+import json { AsText, Json }
 import sql { Row }
 import server/db { Page, Tx }
 import server/http { Later, Request, Response, SignedIn }
@@ -10,6 +11,7 @@ import server/verbs { Verbs }
 import ./access { Member, Uploader }
 import ./corrections
 import ./projects
+import ./seasons { Seasons }
 import ./series { Series, Variable }
 
 pub fn add_routes(edit router: http.Router<Text>) {
@@ -19,15 +21,23 @@ pub fn add_routes(edit router: http.Router<Text>) {
       group.write("PUT /projects/:project/observations/:variable", upload_observations)
     })
   })
+
+  router.with(projects.all_runs_options, group => {
+    group.write("PUT /projects/:project/observations/:variable/seasons", choose_seasons)
+  })
 }
 
 const max_variables_per_project = 1_000
 
-data Summary is Json, Row { variable: Text, samples: Int, uploaded_at: Moment }
+data Summary is Json, Row {
+  variable: Text,
+  samples: Int,
+  uploaded_at: Moment,
+  seasons: AsText<Seasons>,
+}
 
 fn list_observations(member: Member, edit tx: Tx, paging: owned.Wanted<100>) -> Page<Summary> {
-  summaries: sql.Rows<Summary> =
-    "select variable, cardinality(amounts) as samples, uploaded_at from {member.observations()}"
+  summaries: sql.Rows<Summary> = "select variable, cardinality(amounts) as samples, uploaded_at, seasons from {member.observations()}"
   tx.page<Summary>(summaries, "variable", paging.page())
 }
 
@@ -49,13 +59,37 @@ fn replace_observations(uploader: Uploader, edit tx: Tx, variable: Variable, obs
   observed.check_within(projects.training_years(uploader, edit tx), "dates")
 
   observations = uploader.observations()
-  tx.execute("delete from {observations} where variable = {variable}")
+  kept = tx.execute_one<AsText<Seasons>>(
+    "delete from {observations} where variable = {variable} returning seasons"
+  ) else AsText(seasons.whole_year)
+
   others = row.required(tx.one<Int>("select count(*) from {observations}"))
   if others >= max_variables_per_project { fail error.conflict(code: "too_many_variables") }
 
   tx.execute("""
-    insert into {observations} (variable, dates, amounts)
-    values ({variable}, {observed.dates}::text[], {observed.amounts()}::numeric[])
+    insert into {observations} (variable, dates, amounts, seasons)
+    values ({variable}, {observed.dates}::text[], {observed.amounts()}::numeric[], {kept})
     """)
   corrections.start_over(uploader, edit tx, variable)
+}
+
+data Choice is Json { seasons: Seasons }
+
+fn choose_seasons(
+  caller: Uploader,
+  request: Request,
+  variable: Variable,
+  choice: Choice,
+) -> Response {
+  chosen = AsText(seasons.in_order(choice.seasons))
+  caller.change(request, (uploader, tx) => {
+    observations = uploader.observations()
+    current = error.found(
+      tx.one<AsText<Seasons>>("select seasons from {observations} where variable = {variable}")
+    )
+    if current == chosen { return }
+
+    tx.must_change("update {observations} set seasons = {chosen} where variable = {variable}")
+    corrections.start_over(uploader, edit tx, variable)
+  })
 }

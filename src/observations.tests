@@ -1,9 +1,9 @@
 import keys { FakeKeys }
 import tasks
 import server/db
-import server/scenarios
+import server/scenarios { TestClient }
 import server/test_db
-import ./scenes { add_project, join, observe, with_server }
+import ./scenes { add_project, join, observe, one_season, set_seasons, twelve_seasons, with_server }
 
 with scenarios, Keys, KeyChecks = FakeKeys.with_keys([("DATABASE_URL", "".bytes)])
 
@@ -88,5 +88,68 @@ test "a project holds 1,000 variables, and a full one can still replace them" {
     expect observe(ann, project, [2], "v1").status() == 204
     expect test_db.rows("select variable from observations").size == 1_000
     expect observe(ann, add_project(ann), [1], "extra").status() == 204
+  })
+}
+
+// ## Seasons
+
+// Returns each variable's, in the order of their names.
+fn shown_seasons(client: TestClient, project: Str) -> List<Text> {
+  listed = client.get("{project}/observations")
+  List.filled_by(listed.int_at("items.size"), at => listed.json_at("items.{at}.seasons"))
+}
+
+test "seasons are one variable's in one project, are shown in order, and outlast its observations" {
+  with_server(() => {
+    ann = join("ann")
+    (project, other) = (add_project(ann), add_project(ann))
+    for variable in ["pr", "tas"] { _ = observe(ann, project, [1], variable) }
+    _ = observe(ann, other, [1])
+    expect shown_seasons(ann, project) == [one_season, one_season]
+
+    expect set_seasons(ann, project, "[[6,7,8],[12,2,1],[11,10,9],[3,4,5]]").status() == 204
+    quarters = "[[1,2,12],[3,4,5],[6,7,8],[9,10,11]]"
+    expect shown_seasons(ann, project) == [one_season, quarters]
+
+    script = scenes.script_with(scenes.request_key(ann, project, "ann"))
+    expect observe(script, project, [2]).status() == 204
+    expect shown_seasons(ann, project) == [one_season, quarters]
+    expect shown_seasons(ann, other) == [one_season]
+  })
+}
+
+test "bad seasons, or good ones from anyone but an editor or an owner, change nothing" {
+  with_server(() => {
+    (ann, bo) = (join("ann"), join("bo"))
+    project = add_project(ann)
+    _ = observe(ann, project, [11, 21, 31])
+    expect scenes.becomes_corrected(ann, scenes.add_run(ann, project, scenes.new_run("A")))
+
+    bad: List<Text> = [
+      "[]",
+      "[[1,2,3,4,5,6],[7,8,9,10,11]]",
+      "[[1,2,3,4,5,6],[6,7,8,9,10,11,12]]",
+      "[[1,1,2,3,4,5,6,7,8,9,10,11,12]]",
+      "[[0,1,2,3,4,5,6,7,8,9,10,11]]",
+      twelve_seasons.replace("[12]", "[12],[]"),
+      twelve_seasons.replace("[12]", "[12],[13]"),
+      twelve_seasons.replace("[12]", "[12.5]"),
+      "[1,2,3,4,5,6,7,8,9,10,11,12]",
+      "null",
+    ]
+    for each_bad in bad { expect set_seasons(ann, project, each_bad).status() == 400 }
+
+    script = scenes.script_with(scenes.request_key(ann, project, "ann"))
+    expect set_seasons(script, project, twelve_seasons).status() == 401
+    expect set_seasons(ann, project, twelve_seasons, "pr").status() == 404
+    expect set_seasons(bo, project, twelve_seasons).status() == 404
+    _ = scenes.set_role(ann, project, "bo", "viewer")
+    expect set_seasons(bo, project, twelve_seasons).status() == 403
+    expect shown_seasons(bo, project) == [one_season]
+    expect test_db.rows("select status from run where revision = 0") == [[some("corrected")]]
+
+    _ = scenes.set_role(ann, project, "bo", "editor")
+    expect set_seasons(bo, project, twelve_seasons).status() == 204
+    expect shown_seasons(bo, project) == [twelve_seasons]
   })
 }

@@ -47,6 +47,13 @@ pub fn observe(client: TestClient, project: Str, values: [F64], variable: Str = 
   client.put("{project}/observations/{variable}", series_in(1990, values))
 }
 
+pub const one_season: Str = "[[1,2,3,4,5,6,7,8,9,10,11,12]]"
+pub const twelve_seasons: Str = "[[1],[2],[3],[4],[5],[6],[7],[8],[9],[10],[11],[12]]"
+
+pub fn set_seasons(client: TestClient, project: Str, seasons: Str, variable: Str = "tas") -> Reply {
+  client.put("{project}/observations/{variable}/seasons", "\{\"seasons\":{seasons}}")
+}
+
 pub fn new_run(
   model: Str,
   scenario: Str = "ssp245",

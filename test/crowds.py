@@ -65,10 +65,13 @@ def add_project(owners):
     members = call(owners["ann"], "GET", f"{path}/members")["items"]
     cy = next(member["id"] for member in members if member["name"] == "cy")
     run = call(owners["ann"], "POST", f"{path}/runs", batch("bulk"))["ids"][0]
+    call(owners["ann"], "PUT", f"{path}/observations/pr", encoded(series(1990)))
+    seasons = encoded({"seasons": [[month] for month in range(1, 13)]})
     key = post(f"{path}/keys", {"label": "script", "password": PASSWORD})["id"]
     return path, {
         "observe": (("PUT", f"{path}/observations/tas", encoded(series(1990))), 204),
         "push": (("POST", f"{path}/runs", batch("new")), 409),
+        "choose_seasons": (("PUT", f"{path}/observations/pr/seasons", seasons), 204),
         "delete_run": (("DELETE", f"{path}/runs/{run}"), 404),
         "set_role": (("POST", f"{path}/members", encoded({"name": "cy", "role": "viewer"})), 204),
         "remove_member": (("DELETE", f"{path}/members/{cy}"), 404),
