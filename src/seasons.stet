@@ -18,3 +18,13 @@ pub fn in_order(seasons: Seasons) -> Seasons {
   // allow(slow-guard): there are only twelve months.
   seasons.map(season => Season(season.sorted())).sorted_by(season => season[0])
 }
+
+pub proof fn month_has_one_season(seasons: Seasons, month: Month) {
+  claim any season in seasons { season.has(month) }
+  claim every later in 0..seasons.size {
+    every earlier in 0..later { not (seasons[earlier].has(month) and seasons[later].has(month)) }
+  }
+
+  prove calendar.months[month - 1] == month
+  prove seasons.count(season => season.has(month)) == 1
+}
