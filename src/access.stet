@@ -259,8 +259,8 @@ Runs is tables.OfTenant {
   tenant_column = "project"
   outlives = ["variable"]  // A run may be pushed before its variable has observations.
 
-  // A correction is made from these, and is only made again when the observations are replaced.
-  fixed = ["variable", "training_amounts", "future_dates", "future_amounts"]
+  // A correction is made from these, and is only made again for new observations or seasons.
+  fixed = ["variable", "training_dates", "training_amounts", "future_dates", "future_amounts"]
 }
 
 pub fn Uploader.runs(self) -> sql.Writable<Runs> { Runs.writable(@project) }

@@ -36,7 +36,8 @@ fn find(edit tx: Tx, visible: sql.Rows<Runs>, search: Search, paging: Paging) ->
   filter = if search.filter is some(text) { filters.parse(text) } else { filters.everything() }
   sort = filters.parse_sort(search.sort else "model,scenario,variable,realization,first_year")
   query = db_query.build("runs", filter, sort, _ => described(copy visible))
-  page = query.page_in<Run>(edit tx, paging.page())
+  var page = query.page_in<Run>(edit tx, paging.page())
+  runs.add_uncovered_months(edit tx, visible, edit page.items)
   Found { items: page.items, next: page.next, total: row.required(tx.one(query.select_count())) }
 }
 

@@ -24,6 +24,8 @@ pub fn Years.has(self, day: Day) -> Bool {
 // Many models have twelve months of 30 days, so February may have 30 in any year.
 pub type Day = Text where year_of(it) is not none, "must be a date such as 2050-01-31"
 
+pub fn month_of(day: Day) -> Month { day[5..7].to_int() else panic("a Day has a month") }
+
 // Returns none unless the text is a Day.
 fn year_of(text: Str) -> Int? {
   if text.size != 10 { return none }

@@ -1,11 +1,11 @@
-// Fits and applies each run's mapping in the background.
+// Fits and applies each run's mappings in the background.
 //
 // An Uploader holds the project's lock, so a run and its observations can't miss each other: the
 // one that commits second makes the run pending. The database refuses a change that forgets to, or
-// that saves a correction from any but the current observations.
+// that saves a correction from any but the current observations and seasons.
 import cores
 import error
-import json { Json }
+import json { AsText, Json }
 import sql { Row }
 import uuid { Uuid }
 import server/db { Tx }
@@ -13,10 +13,13 @@ import server/jobs
 import server/jobs_sql
 import server/owned { Tenant }
 import server/row
-import ./access { Uploader }
-import ./mapping { Amount, Quantile, Samples, Value }
+import ./access { Runs, Uploader }
+import ./calendar { Day, Month }
+import ./mapping { Amount, Samples, Value }
+import ./seasonal { Fit, Sample }
+import ./seasons { Seasons }
 
-pub type Status = awaiting_observations | pending | corrected
+pub type Status = awaiting_observations | pending | corrected | uncovered
 pub Status is Json
 pub Status is Row
 
@@ -32,6 +35,7 @@ pub fn start_over(uploader: Uploader, edit tx: Tx, variable: Str) {
   tx.execute("""
     update {uploader.runs()}
     set status = 'pending', revision = revision + 1, corrected_from = null,
+      fitted_seasons = default, uncovered_months = default, quantile_counts = default,
       model_quantiles = null, observed_quantiles = null, corrected_amounts = null
     where variable = {variable}
     """)
@@ -54,66 +58,110 @@ pub fn run() {
 }
 
 data PendingRun is Row { id: Uuid, variable: Text, revision: Int }
-data RunAmounts is Row { id: Uuid, training_amounts: Samples, future_amounts: List<Value> }
-data Observed is Row { upload_id: Uuid, amounts: Samples }
+
+data RunSeries is Row {
+  id: Uuid,
+  training_dates: List<Day>,
+  training_amounts: Samples,
+  future_dates: List<Day>,
+  future_amounts: List<Value>,
+}
+
+data Observed is Row {
+  upload_id: Uuid,
+  seasons: AsText<Seasons>,
+  dates: List<Day>,
+  amounts: Samples,
+}
 
 data Inputs {
   revision: Int,
   upload_id: Uuid,
-  training: Samples,
-  observed: Samples,
-  future: List<Value>,
+  seasons: Seasons,
+  training: List<Sample>,
+  observed: List<Sample>,
+  future: List<Sample>,
 }
 
-data Correction { revision: Int, upload_id: Uuid, quantiles: List<Quantile>, amounts: List<Amount> }
+type Outcome = corrected(List<Amount>) | uncovered(List<Month>)
+
+data Correction { revision: Int, upload_id: Uuid, seasons: Seasons, fit: Fit, outcome: Outcome }
 
 // Work that was cut short is simply done again.
 fn read_inputs(project: Tenant, edit tx: Tx, pending: PendingRun, _was_cut_short: Bool) -> Inputs? {
-  amounts = row.required(tx.find<RunAmounts>(access.runs_for_job(project), pending.id))
+  series = row.required(tx.find<RunSeries>(access.runs_for_job(project), pending.id))
   observed = row.required(tx.one<Observed>("""
-    select upload_id, amounts from {access.observations_for_job(project)}
+    select upload_id, seasons, dates, amounts from {access.observations_for_job(project)}
     where variable = {pending.variable}
     """))
 
   Inputs {
     revision: pending.revision,
     upload_id: observed.upload_id,
-    training: amounts.training_amounts,
-    observed: observed.amounts,
-    future: amounts.future_amounts,
+    seasons: observed.seasons.value,
+    training: seasonal.samples(series.training_dates, series.training_amounts),
+    observed: seasonal.samples(observed.dates, observed.amounts),
+    future: seasonal.samples(series.future_dates, series.future_amounts),
   }
 }
 
 fn correct(inputs: Inputs) -> Correction {
+  spec owed = seasonal.fit(inputs.seasons, inputs.training, inputs.observed)
   claim result.revision == inputs.revision and result.upload_id == inputs.upload_id
-  claim result.quantiles == mapping.fit(inputs.training, inputs.observed).quantiles
-  claim result.amounts.size == inputs.future.size
-  claim every at in 0..inputs.future.size {
-    result.amounts[at] == mapping.fit(inputs.training, inputs.observed).correct(inputs.future[at])
+  claim result.seasons == inputs.seasons and result.fit == owed
+  claim if result.outcome is :corrected(amounts) {
+    amounts.size == inputs.future.size
+      and every at, sample in inputs.future { owed.correct(sample) == some(amounts[at]) }
   }
 
-  fitted = mapping.fit(inputs.training, inputs.observed)
-  amounts = inputs.future.map(value => fitted.correct(value))
+  claim if result.outcome is :uncovered(months) {
+    months.size >= 1 and months == owed.uncovered_months(inputs.future)
+  }
+
+  fit = seasonal.fit(inputs.seasons, inputs.training, inputs.observed)
+  uncovered = fit.uncovered_months(inputs.future)
+  outcome: Outcome = if uncovered.is_empty() {
+    :corrected(inputs.future.map(sample => fit.correct(sample) else panic("it's covered")))
+  } else {
+    :uncovered(uncovered)
+  }
+
   Correction {
     revision: inputs.revision,
     upload_id: inputs.upload_id,
-    quantiles: fitted.quantiles,
-    amounts,
+    seasons: inputs.seasons,
+    fit,
+    outcome,
   }
 }
 
-// The run is locked, and is as it is now. If its observations have been replaced meanwhile, it
+// The run is locked, and is as it is now. If its observations or seasons have changed meanwhile, it
 // stays pending.
 fn save(project: Tenant, edit tx: Tx, found: PendingRun?, correction: Correction) {
   current = found else return
   if current.revision != correction.revision { return }
 
+  results: sql.Assign<Runs> = match correction.outcome {
+    :corrected(amounts) => corrected_columns(correction.fit, amounts)
+    :uncovered(months) => "status = 'uncovered', uncovered_months = {months}::integer[]"
+  }
+
   tx.must_change("""
     update {access.runs_for_job(project)}
-    set status = 'corrected', corrected_from = {correction.upload_id},
-      model_quantiles = {correction.quantiles.map(quantile => quantile.model)}::numeric[],
-      observed_quantiles = {correction.quantiles.map(quantile => quantile.observed)}::numeric[],
-      corrected_amounts = {correction.amounts}::numeric[]
+    set corrected_from = {correction.upload_id}, fitted_seasons = {AsText(correction.seasons)},
+      {results}
     where id = {current.id}
     """)
+}
+
+// The seasons' quantiles are saved end to end, with how many each has.
+fn corrected_columns(fit: Fit, amounts: [Amount]) -> sql.Assign<Runs> {
+  by_season = fit.seasons.map(season => season.mapping?.quantiles else [])
+  quantiles = by_season.join([])
+  """
+    status = 'corrected', corrected_amounts = {amounts}::numeric[],
+    quantile_counts = {by_season.map(own => own.size)}::integer[],
+    model_quantiles = {quantiles.map(quantile => quantile.model)}::numeric[],
+    observed_quantiles = {quantiles.map(quantile => quantile.observed)}::numeric[]
+    """
 }

@@ -156,5 +156,42 @@ pub Migrations is db.Schema {
       "add_seasons",
       "alter table observations add column seasons jsonb not null default '[[1,2,3,4,5,6,7,8,9,10,11,12]]'",
     ).block_rollback(),
+    // An uncovered run also has a `corrected_from`. `fitted_seasons` goes with that, and its
+    // default is right for whatever an older build saves. `quantile_counts` has a number for each
+    // season, which is 0 if it has no mapping. An older build's corrections have no counts.
+    //
+    // The saved rows met stricter constraints, so these aren't validated, which would load every
+    // array.
+    db.step(
+      "add_seasonal_corrections",
+      """
+        alter table run
+          add column fitted_seasons jsonb not null default '[[1,2,3,4,5,6,7,8,9,10,11,12]]',
+          add column quantile_counts integer[] not null default '\{}',
+          add column uncovered_months integer[] not null default '\{}',
+          add constraint has_months_only_if_uncovered
+            check ((cardinality(uncovered_months) > 0) = (status = 'uncovered')) not valid,
+          drop constraint has_source_only_if_corrected,
+          add constraint has_source_only_if_corrected
+            check ((corrected_from is not null) = (status in ('corrected', 'uncovered'))) not valid,
+          drop constraint has_quantile_for_each_value,
+          add constraint has_quantile_for_each_value check (
+            model_quantiles is null or 0 = any(quantile_counts)
+              or cardinality(model_quantiles) >= cardinality(training_amounts))
+            not valid
+        """,
+    ).block_rollback(),
+    db_rules.always(
+      "run_follows_observations_and_seasons",
+      "run",
+      """
+        coalesce(
+          (select case when upload_id = run.corrected_from and seasons = run.fitted_seasons
+              then run.status in ('corrected', 'uncovered') else run.status = 'pending' end
+            from observations where project = run.project and variable = run.variable),
+          status = 'awaiting_observations')
+        """,
+    ),
+    db_rules.drop("run_follows_observations"),
   ]
 }

@@ -30,7 +30,7 @@ fn with_two_runs(scene: fn()) {
   })
 }
 
-const follows: Str = "run_follows_observations"
+const follows: Str = "run_follows_observations_and_seasons"
 
 test "the database refuses to keep a correction once its observations have gone or changed" {
   with_two_runs(() => {
@@ -56,6 +56,26 @@ test "the database refuses a correction from other observations, or from none" {
     expect_refusal("has_results_only_if_corrected", ["update run set corrected_amounts = null"])
     expect_refusal("has_results_only_if_corrected", [
       "update run set corrected_amounts = future_amounts",
+    ])
+  })
+}
+
+test "the database refuses a correction or an uncovered status that comes from other seasons" {
+  with_two_runs(() => {
+    halve: Sql = "update observations set seasons = '[[1,2,3,4,5,6],[7,8,9,10,11,12]]'"
+    uncover: Sql = """
+      update run set status = 'uncovered', uncovered_months = array[1],
+        model_quantiles = null, observed_quantiles = null, corrected_amounts = null
+      where variable = 'tas'
+      """
+
+    expect_refusal(follows, [halve])
+    expect_refusal(follows, [uncover, halve])
+    expect_refusal(follows, [uncover, "update observations set upload_id = default"])
+    expect_refusal("has_months_only_if_uncovered", ["update run set uncovered_months = array[1]"])
+    expect_refusal("has_months_only_if_uncovered", [
+      uncover,
+      "update run set uncovered_months = default",
     ])
   })
 }

@@ -1,7 +1,7 @@
 // What a correction gives: the corrected series, and the mapping that was fitted.
 import csv
 import error
-import json { Json }
+import json { AsText, Json }
 import sql { Row }
 import uuid { Uuid }
 import server/db { Tx }
@@ -9,7 +9,9 @@ import server/http
 import server/sheets
 import server/verbs { Verbs }
 import ./access { Member }
+import ./corrections { Status }
 import ./mapping { Amount }
+import ./seasons { Season, Seasons }
 
 pub fn add_routes(edit router: http.Router<Text>) {
   router.with(http.Options { cpu: 2s }, group => {
@@ -18,25 +20,61 @@ pub fn add_routes(edit router: http.Router<Text>) {
   })
 }
 
-fn not_corrected() -> error.Error {
+// Why a run has no results.
+fn refusal(status: Status) -> error.Error {
+  if status is :uncovered {
+    return error.conflict(
+      "this run has future values in a season that has no mapping",
+      code: "uncovered",
+    )
+  }
+
   error.conflict("this run hasn't been corrected yet", code: "not_corrected")
 }
 
-data Fitted is Row { id: Uuid, model_quantiles: List<Amount>?, observed_quantiles: List<Amount>? }
+data Fitted is Row {
+  id: Uuid,
+  status: Status,
+  fitted_seasons: AsText<Seasons>,
+  quantile_counts: List<Size>,
+  model_quantiles: List<Amount>?,
+  observed_quantiles: List<Amount>?,
+}
 
 // Each list has the quantiles from the minimum to the maximum.
 data Quantiles is Json { model: List<Amount>, observed: List<Amount> }
+data SeasonQuantiles is Json { months: Season, model: List<Amount>, observed: List<Amount> }
+data BySeason is Json { seasons: List<SeasonQuantiles> }
 
-fn show_mapping(member: Member, edit tx: Tx, id: Uuid) -> Quantiles {
+fn show_mapping(member: Member, edit tx: Tx, id: Uuid) -> http.Response {
   fitted = error.found(tx.find<Fitted>(member.runs(), id))
-  Quantiles {
-    model: fitted.model_quantiles else fail not_corrected(),
-    observed: fitted.observed_quantiles else fail not_corrected(),
+  model = fitted.model_quantiles else fail refusal(fitted.status)
+  observed = fitted.observed_quantiles else fail refusal(fitted.status)
+  seasons = fitted.fitted_seasons.value
+  if seasons.size == 1 {
+    return http.json(200, json.encode(Quantiles { model, observed }))
   }
+
+  var mapped = List<SeasonQuantiles>(), start = 0
+  for at, months in seasons {
+    end = start + fitted.quantile_counts[at]
+    if end > start {
+      mapped.push(SeasonQuantiles {
+        months,
+        model: model[start..end],
+        observed: observed[start..end],
+      })
+    }
+
+    start = end
+  }
+
+  http.json(200, json.encode(BySeason { seasons: mapped }))
 }
 
 data Future is Row {
   id: Uuid,
+  status: Status,
   future_dates: List<Text>,
   future_amounts: List<Amount>,
   corrected_amounts: List<Amount>?,
@@ -44,7 +82,7 @@ data Future is Row {
 
 fn download(member: Member, edit tx: Tx, id: Uuid) -> http.Response {
   future = error.found(tx.find<Future>(member.runs(), id))
-  corrected = future.corrected_amounts else fail not_corrected()
+  corrected = future.corrected_amounts else fail refusal(future.status)
 
   // Every cell is a date or a number, so none can be a spreadsheet's formula.
   var sheet = csv.Writer.for_programs(',')

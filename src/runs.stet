@@ -7,8 +7,8 @@ import server/db { Tx }
 import server/http { Later, Request, Response, SignedIn }
 import server/row
 import server/verbs { Verbs }
-import ./access { Member, Uploader }
-import ./calendar { Years }
+import ./access { Member, Runs, Uploader }
+import ./calendar { Month, Years }
 import ./corrections { Status }
 import ./projects
 import ./series { Series, Variable }
@@ -94,7 +94,7 @@ fn insert_run(uploader: Uploader, edit tx: Tx, new: NewRun) -> Uuid? {
     """)
 }
 
-pub data Run is Json, Row {
+pub data Run is Json {
   id: Uuid,
   project: Text,
   model: Text,
@@ -103,11 +103,35 @@ pub data Run is Json, Row {
   realization: Text,
   period: Years,
   status: Status,
+  uncovered_months: List<Month> = [],
   created_at: Moment,
 }
 
+// server/db_query can't select an array, so call `add_uncovered_months` before showing a run.
+pub Run is Row { skip uncovered_months }
+
+data Uncovered is Row { id: Uuid, uncovered_months: List<Month> }
+
+// `visible` has to include these runs, and `tx` has to be the snapshot that they were read in.
+pub fn add_uncovered_months(edit tx: Tx, visible: sql.Rows<Runs>, edit runs: [Run]) {
+  uncovered = runs.filter(run => run.status is :uncovered)
+  if uncovered.is_empty() { return }
+
+  found = tx.all<Uncovered>("""
+    select id, uncovered_months from {visible}
+    where project = any({uncovered.map(run => run.project)}) and id = any({uncovered.map(run => run.id)}::uuid[])
+    """)
+  for edit run in runs {
+    if found.first_where(each => each.id == run.id) is some(own) {
+      run.uncovered_months = own.uncovered_months
+    }
+  }
+}
+
 fn show_run(member: Member, edit tx: Tx, id: Uuid) -> Run {
-  error.found(tx.find<Run>(member.runs(), id))
+  var shown = [error.found(tx.find<Run>(member.runs(), id))]
+  add_uncovered_months(edit tx, member.runs(), edit shown)
+  shown[0]
 }
 
 fn delete_run(caller: Uploader, request: Request, id: Uuid) -> Response {

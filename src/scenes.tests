@@ -61,10 +61,21 @@ pub fn new_run(
   training: [F64] = [10, 20, 30],
   future: [F64] = [25],
 ) -> Text {
+  run_of(model, series_in(1990, training), series_in(2050, future), scenario, variable)
+}
+
+// Like `new_run`, for series that are already JSON.
+pub fn run_of(
+  model: Str,
+  training: Str,
+  future: Str,
+  scenario: Str = "ssp245",
+  variable: Str = "tas",
+) -> Text {
   """
     \{"model":"{model}","scenario":"{scenario}","variable":"{variable}",
     "period":\{"first":2041,"last":2070},
-    "training":{series_in(1990, training)},"future":{series_in(2050, future)}}
+    "training":{training},"future":{future}}
     """
 }
 

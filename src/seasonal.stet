@@ -1,9 +1,22 @@
 // Quantile mapping with a mapping for each season.
-import ./calendar { Month }
+import ./calendar { Day, Month }
 import ./mapping { Amount, Mapping, Samples, Value }
 import ./seasons { Season, Seasons, month_has_one_season }
 
 pub data Sample { month: Month, value: Value }
+
+pub fn samples(dates: [Day], values: [Value]) -> List<Sample> {
+  require dates.size == values.size
+  claim result.size == values.size
+  claim every at, sample in result {
+    sample.month == calendar.month_of(dates[at]) and sample.value == values[at]
+  }
+
+  List.filled_by(values.size, at => Sample {
+    month: calendar.month_of(dates[at]),
+    value: values[at],
+  })
+}
 
 // A season that lacks training values or observations has no mapping.
 pub data SeasonFit { months: Season, mapping: Mapping? }

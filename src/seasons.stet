@@ -22,7 +22,9 @@ pub fn in_order(seasons: Seasons) -> Seasons {
 pub proof fn month_has_one_season(seasons: Seasons, month: Month) {
   claim any season in seasons { season.has(month) }
   claim every later in 0..seasons.size {
-    every earlier in 0..later { not (seasons[earlier].has(month) and seasons[later].has(month)) }
+    every earlier in 0..later {
+      not (seasons[earlier].has(month) and seasons[later].has(month))
+    }
   }
 
   prove calendar.months[month - 1] == month

@@ -1,0 +1,188 @@
+// Runs whose variable has several seasons.
+import keys { FakeKeys }
+import server/scenarios { Reply, TestClient, becomes_true }
+import server/test_db
+import ./scenes {
+  add_project, add_run, becomes_corrected, join, one_season, set_seasons, twelve_seasons,
+  with_server,
+}
+
+with scenarios, Keys, KeyChecks = FakeKeys.with_keys([("DATABASE_URL", "".bytes)])
+
+type Monthly = List<(Int, F64)>  // Each value follows its month.
+
+fn series_in(year: Int, samples: Monthly) -> Text {
+  dates = samples.map(((month, _)) => "{year}-{month.zero_pad(2)}-15")
+  scenes.series(dates, samples.map(((_, value)) => value))
+}
+
+fn observe(client: TestClient, project: Str, samples: Monthly, variable: Str = "tas") {
+  expect client.put("{project}/observations/{variable}", series_in(1990, samples)).status() == 204
+}
+
+fn new_run(model: Str, training: Monthly, future: Monthly) -> Text {
+  scenes.run_of(model, series_in(1990, training), series_in(2050, future))
+}
+
+const observed: Monthly = [(1, 0), (1, 10), (7, 20), (7, 30)]
+const one_higher: Monthly = [(1, 1), (1, 11), (7, 21), (7, 31)]
+
+fn run_a(model: Str = "A") -> Text {
+  new_run(model, [(1, 4), (1, 14), (7, 12), (7, 32)], [(7, 13), (1, 13), (1, 20), (7, 10)])
+}
+
+const a_by_year: Str = "15 15 23.333333333 7.5"
+const a_by_month: Str = "20.5 9 16 18"
+
+fn last_column(sheet: Reply) -> Text {
+  sheet.body.lines()[1..].map(line => line.cut_last(',').1 else panic("it has columns")).join(" ")
+}
+
+// Waits for the run's corrected values.
+fn corrected(client: TestClient, run: Str) -> Text {
+  expect becomes_corrected(client, run)
+  last_column(client.get("{run}/corrected.csv"))
+}
+
+// Waits for the run's uncovered months.
+fn uncovered(client: TestClient, run: Str) -> Text {
+  expect becomes_true(2m, () => client.get(run).text_at("status") == "uncovered")
+  client.get(run).json_at("uncovered_months")
+}
+
+// Returns the months of each season in the mapping, and how many pairs it has.
+fn mapped(client: TestClient, run: Str) -> List<Text> {
+  mapping = client.get("{run}/mapping")
+  List.filled_by(mapping.int_at("seasons.size"), at => {
+    pairs = mapping.int_at("seasons.{at}.model.size")
+    expect mapping.int_at("seasons.{at}.observed.size") == pairs
+    "{mapping.json_at("seasons.{at}.months")} {pairs}"
+  })
+}
+
+// The scene gets the owner, the project and run A, which has been corrected with twelve seasons.
+fn with_run_a(scene: fn(TestClient, Text, Text)) {
+  with_server(() => {
+    ann = join("ann")
+    project = add_project(ann)
+    observe(ann, project, observed)
+    run = add_run(ann, project, run_a())
+    expect corrected(ann, run) == a_by_year
+    expect set_seasons(ann, project, twelve_seasons).status() == 204
+    expect corrected(ann, run) == a_by_month
+    scene(ann, project, run)
+  })
+}
+
+test "a mapping lists the seasons that have one, and goes back to its old form with one season" {
+  with_run_a((ann, project, run) => {
+    expect mapped(ann, run) == ["[1] 101", "[7] 101"]
+    mapping = ann.get("{run}/mapping")
+    ends = ["0.model.0", "0.observed.100", "1.model.0", "1.observed.100"]
+    expect ends.map(end => mapping.json_at("seasons.{end}"))
+      == ["4.000000000", "10.000000000", "12.000000000", "30.000000000"]
+
+    _ = set_seasons(ann, project, one_season)
+    expect corrected(ann, run) == a_by_year
+    expect ann.get("{run}/mapping").int_at("model.size") == 101
+  })
+}
+
+test "the same seasons in another order change nothing, and new observations are fitted by them" {
+  with_run_a((ann, project, run) => {
+    reversed = "[[12],[11],[10],[9],[8],[7],[6],[5],[4],[3],[2],[1]]"
+    expect set_seasons(ann, project, reversed).status() == 204
+    expect last_column(ann.get("{run}/corrected.csv")) == a_by_month
+    expect test_db.rows("select revision from run") == [[some("1")]]
+
+    observe(scenes.script_with(scenes.request_key(ann, project, "ann")), project, one_higher)
+    expect corrected(ann, run) == "21.5 10 17 19"
+  })
+}
+
+test "seasons leave other variables' and other projects' runs alone" {
+  with_run_a((ann, project, _) => {
+    other = add_project(ann)
+    observe(ann, other, observed)
+    observe(ann, project, observed, "pr")
+    runs = [add_run(ann, other, run_a()), add_run(ann, project, run_a().replace("tas", "pr"))]
+    for run in runs { expect corrected(ann, run) == a_by_year }
+
+    _ = set_seasons(ann, project, "[[1,2,3,4,5,6],[7,8,9,10,11,12]]")
+    observe(ann, project, one_higher)
+    for run in runs {
+      expect last_column(ann.get("{run}/corrected.csv")) == a_by_year
+    }
+
+    expect test_db.rows("select 1 from run where revision = 0").size == 2
+  })
+}
+
+test "a season may span the new year, and one with no future values needs no mapping" {
+  with_server(() => {
+    ann = join("ann")
+    project = add_project(ann)
+    july: List<Text> = ["1990-07-01", "1990-07-02", "1990-07-03"]
+    _ = ann.put("{project}/observations/tas", scenes.series(july + ["1981-01-15", "2010-12-31"], [
+      -1, 0, 0, 0, 10,
+    ]))
+    _ = set_seasons(ann, project, "[[6,7,8],[12,2,1],[11,10,9],[3,4,5]]")
+    training = scenes.series(["1990-12-15", "1995-02-01", "1990-04-01"], [4, 14, 100])
+    future = scenes.series(["2050-02-30", "2050-12-01"], [9, 15])
+    run = add_run(ann, project, scenes.run_of("A", training, future))
+    expect corrected(ann, run) == "5 11" and mapped(ann, run) == ["[1,2,12] 101"]
+  })
+}
+
+test "each season has as many quantiles as its own training values call for" {
+  with_server(() => {
+    ann = join("ann")
+    project = add_project(ann)
+    days = List.filled_by(200, day => (1, F64(day * 7 % 200)))
+    observe(ann, project, [(7, 4), (1, 1000), (7, 1)] + days + [(7, 3), (7, 2)])
+    _ = set_seasons(ann, project, twelve_seasons)
+    training: Monthly = [(7, 0), (1, 200), (7, 5), (7, 0)] + days.reversed() + [(7, 0)]
+    run = add_run(ann, project, new_run("A", training, [(1, 199), (1, 199.5), (7, 0), (7, 6)]))
+    expect corrected(ann, run) == "199 599.5 1.99 5" and mapped(ann, run) == ["[1] 201", "[7] 101"]
+  })
+}
+
+// Its seasons' quantiles are then fewer than its training values.
+test "a long run is corrected even if most of its training values have no observations" {
+  with_run_a((ann, project, _) => {
+    training: Monthly = [(1, 4), (1, 14)] + List.filled_by(200, day => (3, F64(day)))
+    expect corrected(ann, add_run(ann, project, new_run("B", training, [(1, 9)]))) == "5"
+  })
+}
+
+test "a run is uncovered until each of its future values has a season with a mapping" {
+  with_run_a((ann, project, covered) => {
+    run = add_run(ann, project, new_run("B", [(1, 4), (1, 14), (3, 8)], [(7, 9), (1, 9), (3, 9)]))
+    expect uncovered(ann, run) == "[3,7]"
+    for result in ["corrected.csv", "mapping"] {
+      refused = ann.get("{run}/{result}")
+      expect refused.status() == 409 and refused.text_at("code") == "uncovered"
+    }
+
+    filter = "filter={`status = "uncovered"`.percent_encode()}"
+    for runs in ["/runs", "{project}/runs"] {
+      found = ann.get("{runs}?{filter}")
+      expect found.int_at("total") == 1 and found.int_at("items.size") == 1
+      expect found.text_at("items.0.model") == "B"
+        and found.json_at("items.0.uncovered_months") == "[3,7]"
+    }
+
+    expect join("bo").get("/runs?{filter}").int_at("total") == 0
+    expect ann.get("/runs?sort=-status").text_at("items.0.model") == "B"
+    expect ann.get(covered).text_at("status") == "corrected"
+    expect ann.get(covered).json_at("uncovered_months") == "[]"
+
+    observe(ann, project, observed + [(3, 5)])
+    expect ann.get(run).json_at("uncovered_months") != "[3,7]"
+    expect uncovered(ann, run) == "[7]"
+
+    _ = set_seasons(ann, project, "[[1,7],[2,3,4,5,6,8,9,10,11,12]]")
+    expect ann.get(run).text_at("status") != "uncovered"
+    expect corrected(ann, run) == "15 15 6" and ann.get(run).json_at("uncovered_months") == "[]"
+  })
+}
