@@ -13,7 +13,7 @@ import server/jobs
 import server/jobs_sql
 import server/owned { Tenant }
 import server/row
-import ./access { Runs, Uploader }
+import ./access { Observations, Runs, Uploader }
 import ./calendar { Day, Month }
 import ./mapping { Amount, Samples, Value }
 import ./seasonal { Fit, Sample }
@@ -57,10 +57,12 @@ pub fn run() {
   )
 }
 
-data PendingRun is Row { id: Uuid, variable: Text, revision: Int }
+data PendingRun is Row { id: Uuid, revision: Int }
 
 data RunSeries is Row {
   id: Uuid,
+  variable: Text,
+  revision: Int,
   training_dates: List<Day>,
   training_amounts: Samples,
   future_dates: List<Day>,
@@ -74,7 +76,7 @@ data Observed is Row {
   amounts: Samples,
 }
 
-data Inputs {
+pub data Inputs {
   revision: Int,
   upload_id: Uuid,
   seasons: Seasons,
@@ -89,14 +91,30 @@ data Correction { revision: Int, upload_id: Uuid, seasons: Seasons, fit: Fit, ou
 
 // Work that was cut short is simply done again.
 fn read_inputs(project: Tenant, edit tx: Tx, pending: PendingRun, _was_cut_short: Bool) -> Inputs? {
-  series = row.required(tx.find<RunSeries>(access.runs_for_job(project), pending.id))
-  observed = row.required(tx.one<Observed>("""
-    select upload_id, seasons, dates, amounts from {access.observations_for_job(project)}
-    where variable = {pending.variable}
-    """))
+  inputs_of(
+    edit tx,
+    access.runs_for_job(project).read_only(),
+    access.observations_for_job(project),
+    pending.id,
+  )
+}
+
+// The run has to exist and have observations, and either be locked or be read in a snapshot.
+pub fn inputs_of(
+  edit tx: Tx,
+  runs: sql.Rows<Runs>,
+  observations: sql.Rows<Observations>,
+  id: Uuid,
+) -> Inputs {
+  series = row.required(tx.find<RunSeries>(runs, id))
+  observed = row.required(
+    tx.one<Observed>(
+      "select upload_id, seasons, dates, amounts from {observations} where variable = {series.variable}"
+    )
+  )
 
   Inputs {
-    revision: pending.revision,
+    revision: series.revision,
     upload_id: observed.upload_id,
     seasons: observed.seasons.value,
     training: seasonal.samples(series.training_dates, series.training_amounts),

@@ -75,9 +75,7 @@ AnyRuns is tables.OfTenant {
 }
 
 fn only_run(project: Tenant, edit tx: Tx) -> PendingRun {
-  row.required(
-    tx.one<PendingRun>("select id, variable, revision from {access.runs_for_job(project)}")
-  )
+  row.required(tx.one<PendingRun>("select id, revision from {access.runs_for_job(project)}"))
 }
 
 test "when replacements race a push and the background work, every run ends up from the last one" {

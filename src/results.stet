@@ -1,4 +1,4 @@
-// What a correction gives: the corrected series, and the mapping that was fitted.
+// What a correction gives: the corrected series, the mapping that was fitted, and a monthly report.
 import csv
 import error
 import json { AsText, Json }
@@ -9,14 +9,18 @@ import server/http
 import server/sheets
 import server/verbs { Verbs }
 import ./access { Member }
+import ./calendar
 import ./corrections { Status }
 import ./mapping { Amount }
+import ./report
+import ./seasonal
 import ./seasons { Season, Seasons }
 
 pub fn add_routes(edit router: http.Router<Text>) {
   router.with(http.Options { cpu: 2s }, group => {
     group.query("GET /projects/:project/runs/:id/mapping", show_mapping)
     group.query("GET /projects/:project/runs/:id/corrected.csv", download)
+    group.query("GET /projects/:project/runs/:id/monthly.csv", download_report)
   })
 }
 
@@ -92,6 +96,36 @@ fn download(member: Member, edit tx: Tx, id: Uuid) -> http.Response {
   }
 
   sheets.download("{id}.csv", sheet)
+}
+
+data Standing is Row { id: Uuid, status: Status }
+
+// The report isn't saved, so a run that an older build corrected has one too. In one snapshot, a
+// corrected run's inputs are the ones that it was corrected from.
+fn download_report(member: Member, edit tx: Tx, id: Uuid) -> http.Response {
+  run = error.found(tx.find<Standing>(member.runs(), id))
+  if run.status is not :corrected { fail refusal(run.status) }
+
+  inputs = corrections.inputs_of(edit tx, member.runs(), member.observations(), id)
+  fit = seasonal.fit(inputs.seasons, inputs.training, inputs.observed)
+
+  var sheet = csv.Writer.for_programs(',')
+  sheet.write_row([
+    "month", "observed", "training_raw", "training_corrected", "future_raw", "future_corrected",
+  ])
+  for month in calendar.months {
+    means = report.means_for(month, fit, inputs.observed, inputs.training, inputs.future)
+    columns = [
+      means.observed,
+      means.training_raw,
+      means.training_corrected,
+      means.future_raw,
+      means.future_corrected,
+    ]
+    sheet.write_row(["{month}"] + columns.map(mean => mean.map(cell) else ""))
+  }
+
+  sheets.download("{id}-monthly.csv", sheet)
 }
 
 fn cell(amount: Amount) -> Text { amount.text().without_trailing_zeros() }

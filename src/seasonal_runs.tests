@@ -33,6 +33,7 @@ fn run_a(model: Str = "A") -> Text {
 
 const a_by_year: Str = "15 15 23.333333333 7.5"
 const a_by_month: Str = "20.5 9 16 18"
+const a_report_by_month: List<Text> = ["1,5,9,5,16.5,12.5", "7,25,22,25,11.5,19.25"]
 
 fn last_column(sheet: Reply) -> Text {
   sheet.body.lines()[1..].map(line => line.cut_last(',').1 else panic("it has columns")).join(" ")
@@ -58,6 +59,16 @@ fn mapped(client: TestClient, run: Str) -> List<Text> {
     expect mapping.int_at("seasons.{at}.observed.size") == pairs
     "{mapping.json_at("seasons.{at}.months")} {pairs}"
   })
+}
+
+// Returns the report's rows that aren't empty.
+fn filled_rows(sheet: Reply) -> List<Text> {
+  [header, ..] = sheet.body.lines() else panic("it has a header")
+  expect header == "month,observed,training_raw,training_corrected,future_raw,future_corrected"
+  rows = sheet.body.lines()[1..]
+  expect rows.map(row => Text(row.cut(',').0)) == List.filled_by(12, at => "{at + 1}")
+  expect rows.all(row => row.count(",") == 5)
+  rows.filter(row => not row.ends_with(",,,,,")).map(row => Text(row))
 }
 
 // The scene gets the owner, the project and run A, which has been corrected with twelve seasons.
@@ -131,6 +142,8 @@ test "a season may span the new year, and one with no future values needs no map
     future = scenes.series(["2050-02-30", "2050-12-01"], [9, 15])
     run = add_run(ann, project, scenes.run_of("A", training, future))
     expect corrected(ann, run) == "5 11" and mapped(ann, run) == ["[1,2,12] 101"]
+    expect filled_rows(ann.get("{run}/monthly.csv"))
+      == ["1,0,,,,", "2,,14,10,9,5", "4,,100,,,", "7,-0.333333334,,,,", "12,10,4,0,15,11"]
   })
 }
 
@@ -159,7 +172,7 @@ test "a run is uncovered until each of its future values has a season with a map
   with_run_a((ann, project, covered) => {
     run = add_run(ann, project, new_run("B", [(1, 4), (1, 14), (3, 8)], [(7, 9), (1, 9), (3, 9)]))
     expect uncovered(ann, run) == "[3,7]"
-    for result in ["corrected.csv", "mapping"] {
+    for result in ["corrected.csv", "mapping", "monthly.csv"] {
       refused = ann.get("{run}/{result}")
       expect refused.status() == 409 and refused.text_at("code") == "uncovered"
     }
@@ -184,5 +197,20 @@ test "a run is uncovered until each of its future values has a season with a map
     _ = set_seasons(ann, project, "[[1,7],[2,3,4,5,6,8,9,10,11,12]]")
     expect ann.get(run).text_at("status") != "uncovered"
     expect corrected(ann, run) == "15 15 6" and ann.get(run).json_at("uncovered_months") == "[]"
+  })
+}
+
+test "a viewer gets the monthly report once the run is corrected" {
+  with_run_a((ann, project, run) => {
+    bo = join("bo")
+    expect bo.get("{run}/monthly.csv").status() == 404
+    _ = scenes.set_role(ann, project, "bo", "viewer")
+    sheet = bo.get("{run}/monthly.csv")
+    expect filled_rows(sheet) == a_report_by_month
+    expect sheet.header("content-type") == bo.get("{run}/corrected.csv").header("content-type")
+
+    waiting = add_run(ann, project, run_a().replace("tas", "pr"))
+    refused = bo.get("{waiting}/monthly.csv")
+    expect refused.status() == 409 and refused.text_at("code") == "not_corrected"
   })
 }

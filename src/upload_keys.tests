@@ -17,7 +17,14 @@ test "a key uploads to its own project, and can do nothing else" {
 
     expect observe(script, other, [1]).status() == 404
     expect push(script, other, [new_run("CESM2")]).status() == 404
-    for url in ["/runs", "/projects", "{project}/keys", path, "{path}/corrected.csv"] {
+    for url in [
+      "/runs",
+      "/projects",
+      "{project}/keys",
+      path,
+      "{path}/corrected.csv",
+      "{path}/monthly.csv",
+    ] {
       expect script.get(url).status() == 401
     }
 

@@ -1,0 +1,70 @@
+// Each month's means before and after correction, which show what a choice of seasons does.
+import ./calendar { Month }
+import ./mapping { Amount, Value }
+import ./seasonal { Fit, Sample, dated_in }
+
+// A mean is none if the month has no such values, or if it's a corrected one and there's no
+// mapping.
+pub data MonthMeans {
+  observed: Amount?,
+  training_raw: Amount?,
+  training_corrected: Amount?,
+  future_raw: Amount?,
+  future_corrected: Amount?,
+}
+
+pub fn means_for(
+  month: Month,
+  fit: Fit,
+  observed: [Sample],
+  training: [Sample],
+  future: [Sample],
+) -> MonthMeans {
+  claim is_mean(result.observed, dated_in([month], observed).map(value => value.units))
+  claim is_mean(result.training_raw, dated_in([month], training).map(value => value.units))
+  claim is_mean(result.future_raw, dated_in([month], future).map(value => value.units))
+  claim match fit.mapping_for(month) {
+    some(own) => is_mean(
+      result.training_corrected,
+      dated_in([month], training).map(value => own.correct(value).units),
+    )
+      and is_mean(
+        result.future_corrected,
+        dated_in([month], future).map(value => own.correct(value).units),
+      )
+    none => result.training_corrected is none and result.future_corrected is none
+  }
+
+  (past, later) = (seasonal.values_in([month], training), seasonal.values_in([month], future))
+  mapping = fit.mapping_for(month)
+  MonthMeans {
+    observed: mean(seasonal.values_in([month], observed), value => value),
+    training_raw: mean(past, value => value),
+    training_corrected: if mapping is some(own) {
+      mean(past, value => own.correct(value))
+    } else {
+      none
+    },
+    future_raw: mean(later, value => value),
+    future_corrected: if mapping is some(own) {
+      mean(later, value => own.correct(value))
+    } else {
+      none
+    },
+  }
+}
+
+// The total can be too large for an Amount.
+fn mean(values: [Value], amount_of: fn(Value) -> Amount) -> Amount? {
+  if values.is_empty() { return none }
+  total = values.sum(value => i128(amount_of(value).units))
+  Amount.units(Int(total.floor_div(values.size)))
+}
+
+// Whether it's the exact mean of these billionths, rounded down, or none if there are none.
+spec fn is_mean(mean: Amount?, units: [Int]) -> Bool {
+  match mean {
+    some(amount) => amount.units * units.size <= units.sum() < (amount.units + 1) * units.size
+    none => units.size == 0
+  }
+}
