@@ -100,6 +100,11 @@ test "a project whose runs take five minutes to change can be corrected again, a
     expect becomes_corrected(ann, path)
     expect ann.get("{path}/corrected.csv").body.lines()[1] == "2050-01-01,25,27"
 
+    expect behind_bulk(() => scenes.set_seasons(ann, project, scenes.twelve_seasons).status())
+      == 204
+    expect becomes_corrected(ann, path)
+    expect ann.get("{path}/mapping").json_at("seasons.0.months") == "[1]"
+
     expect behind_bulk(() => ann.delete(project).status()) == 204
     expect test_db.rows("select 1 from run").is_empty()
   })

@@ -1,7 +1,12 @@
 // Runs whose variable has several seasons.
 import keys { FakeKeys }
-import server/scenarios { Reply, TestClient, becomes_true }
+import sql { Sql }
+import tasks
+import server/db { Schema }
+import server/scenarios { Reply, TestClient, becomes_true, kill, start, wait }
 import server/test_db
+import ./database { Migrations }
+import ./main
 import ./scenes {
   add_project, add_run, becomes_corrected, join, one_season, set_seasons, twelve_seasons,
   with_server,
@@ -212,5 +217,147 @@ test "a viewer gets the monthly report once the run is corrected" {
     waiting = add_run(ann, project, run_a().replace("tas", "pr"))
     refused = bo.get("{waiting}/monthly.csv")
     expect refused.status() == 409 and refused.text_at("code") == "not_corrected"
+  })
+}
+
+// Run A, as the build before seasons saved it.
+const saved_run_a: [Sql] = [
+  """
+    with seat as (insert into st_seat (tenant, who, role) values ('tenant:1', 'founder', 'owner'))
+    insert into project values ('tenant:1', 'Alps', 1981, 2010, 'founder')
+    """,
+  """
+    insert into observations values ('tenant:1', 'tas',
+      array['1990-01-15', '1990-01-15', '1990-07-15', '1990-07-15'], array[0, 10, 20, 30])
+    """,
+  """
+    insert into run (
+      project, model, scenario, variable, realization, first_year, last_year, status, corrected_from,
+      training_dates, training_amounts, future_dates, future_amounts,
+      model_quantiles, observed_quantiles, corrected_amounts)
+    select project, 'A', 'ssp245', variable, 'r1', 2041, 2070, 'corrected', upload_id,
+      dates, array[4, 14, 12, 32],
+      array['2050-07-15', '2050-01-15', '2050-01-15', '2050-07-15'], array[13, 13, 20, 10],
+      array(select case when n <= 33 then 4 + 0.24 * n when n <= 66 then 10 + 0.06 * n else 0.54 * n - 22 end
+        from generate_series(0, 100) n),
+      array(select 0.3 * generate_series(0, 100)), array[15, 15, 23.333333333, 7.5]
+    from observations
+    """,
+]
+
+test "an upgrade keeps a correction, gives it a report, and lets seasons be chosen with no upload" {
+  test_db.run(main.main, Migrations.steps[..20], inserts: saved_run_a, () => {
+    ann = join("ann")
+    with db.Pool = db.new_pool(), db.Db = test_db.of_scene() {
+      _ = db.execute(db.unchecked("update st_seat set who = (select id from st_member)"))
+    }
+
+    expect test_db.rows("select status from run where revision = 0") == [[some("corrected")]]
+    project = "/projects/tenant:1"
+    run = "{project}/runs/{ann.get("/runs").text_at("items.0.id")}"
+    expect ann.get("{project}/observations").json_at("items.0.seasons") == one_season
+    expect last_column(ann.get("{run}/corrected.csv")) == a_by_year
+    expect filled_rows(ann.get("{run}/monthly.csv"))[1] == "7,25,22,20.05,11.5,11.25"
+
+    fresh = add_run(ann, project, run_a("fresh"))
+    expect becomes_corrected(ann, fresh)
+    expect ann.get("{run}/mapping").body == ann.get("{fresh}/mapping").body
+
+    _ = set_seasons(ann, project, twelve_seasons)
+    expect corrected(ann, run) == a_by_month and mapped(ann, run) == ["[1] 101", "[7] 101"]
+    expect filled_rows(ann.get("{run}/monthly.csv")) == a_report_by_month
+  })
+}
+
+// ## Changes that overlap other work
+
+fn count_with(client: TestClient, status: Str) -> Int {
+  client.get("/runs?limit=1&filter={"status = '{status}'".percent_encode()}").int_at("total")
+}
+
+// Expects each of run A's results to be refused, or to be that for twelve seasons.
+fn expect_by_month_or_refused(client: TestClient, run: Str) {
+  sheet = client.get("{run}/corrected.csv")
+  expect sheet.status() == 409 or last_column(sheet) == a_by_month
+  mapping = client.get("{run}/mapping")
+  expect mapping.status() == 409 or mapping.int_at("seasons.size") == 2
+  report = client.get("{run}/monthly.csv")
+  expect report.status() == 409 or filled_rows(report) == a_report_by_month
+}
+
+test "seasons that are chosen amid 200 corrections, just before a crash, reach every run" {
+  set_time_limit(5m)
+  with_server(() => {
+    ann = join("ann")
+    project = add_project(ann)
+    observe(ann, project, observed)
+    pushed = scenes.push(ann, project, List.filled_by(200, n => run_a("A{n}")))
+    runs = List.filled_by(200, n => "{project}/runs/{pushed.text_at("ids.{n}")}")
+
+    scenarios.set_peer("sql", :slow(20ms))
+    expect becomes_true(2m, () => count_with(ann, "corrected") >= 20)
+    expect count_with(ann, "pending") >= 20
+    expect set_seasons(ann, project, twelve_seasons).status() == 204
+    kill()
+    scenarios.set_peer("sql", :ok)
+    start([])
+
+    for run in runs { expect_by_month_or_refused(ann, run) }
+    expect becomes_true(2m, () => count_with(ann, "corrected") == 200)
+    expect test_db.rows("select 1 from run where corrected_amounts = array[20.5, 9, 16, 18]").size
+      == 200
+  })
+}
+
+// The database is slowed, so some of these delays fall inside a correction.
+test "when seasons race observations, a push and the background work, neither change is lost" {
+  (delay, late) = (100ms * each(0..12), each(0, 1))
+  with_run_a((ann, project, _) => {
+    // Until March shares a season with January, this run is uncovered.
+    future: Monthly = [(3, 9)]
+    early = add_run(ann, project, new_run("B", [(1, 4), (1, 14)], future))
+    scenarios.set_peer("sql", :slow(20ms))
+    since = scenarios.checkpoint()
+    _ = tasks.map_index(3, i => {
+      if i == late { wait(delay) }
+      match i {
+        0 => {
+          expect set_seasons(ann, project, "[[1,2,3,4,5,6],[7,8,9,10,11,12]]").status() == 204
+          expect ann.get(early).text_at("status") != "uncovered"
+        }
+        1 => observe(ann, project, one_higher)
+        else => {
+          _ = add_run(ann, project, new_run("C", [(1, 4), (1, 14)], future))
+        }
+      }
+    })
+
+    expect becomes_true(2m, () => count_with(ann, "corrected") == 3)
+    expect test_db.rows("select corrected_amounts[1]::float8 from run order by model")
+      == [[some("21.5")], [some("6")], [some("6")]]
+    expect not since.was_logged("will be retried")  // The database had no stale result to refuse.
+  })
+}
+
+// A report takes several statements, and these head starts put the change between each two.
+test "a report that overlaps a change of seasons is never made from those that left it uncovered" {
+  head_start = 20ms * each(0..20)
+  with_server(() => {
+    ann = join("ann")
+    project = add_project(ann)
+    observe(ann, project, observed)
+    run = add_run(ann, project, new_run("B", [(1, 4), (1, 14)], [(3, 9)]))
+    expect corrected(ann, run) == "15"
+
+    scenarios.set_peer("sql", :slow(20ms))
+    (_, sheet) = tasks.all(
+      () => expect set_seasons(ann, project, twelve_seasons).status() == 204,
+      () => {
+        wait(head_start)
+        ann.get("{run}/monthly.csv")
+      },
+    )
+
+    expect sheet.status() == 409 or filled_rows(sheet) == ["1,5,9,15,,", "3,,,,9,15", "7,25,,,,"]
   })
 }
