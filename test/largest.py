@@ -2,6 +2,7 @@
 """Sends the largest series, batch and project through the built server, and checks the results."""
 import bisect
 import csv
+import functools
 import json
 import math
 import os
@@ -11,6 +12,7 @@ import time
 import urllib.error
 import urllib.parse
 import urllib.request
+from collections import Counter
 from decimal import Decimal
 from fractions import Fraction
 
@@ -143,6 +145,50 @@ def check_largest_batch():
         assert offsets == {Decimal(str(end(observed))) - limit}, offsets
 
 
+def dated_in(months, dates, values):
+    return [value for date, value in zip(dates, values) if int(date[5:7]) in months]
+
+
+def plain_mean(values):
+    """`values` may repeat a great deal, so each different one is only converted once."""
+    total = sum(Fraction(str(value)) * times for value, times in Counter(values).items())
+    return rounded_down(total / len(values))
+
+
+def check_largest_seasons():
+    project = add_project()
+    observed = series(1981, rainfall(0.4, 8))
+    sent = run("M", rainfall(0.7, 3), [-1e9, 1e9] + rainfall(0.7, 5)[2:])
+    call("PUT", f"{project}/observations/pr", observed, 204)
+    [id] = call("POST", f"{project}/runs", {"runs": [sent]}, 201)["ids"]
+    seasons = [[1, 2, 12], [3], [4, 10], [5, 6, 7, 8, 9], [11]]
+    call("PUT", f"{project}/observations/pr/seasons", {"seasons": seasons[::-1]}, 204)
+    wait_for(lambda: count(project, "status = 'corrected'") == 1)
+
+    sheet = download(project, id)
+    assert [(date, float(raw)) for date, raw, _ in sheet] == list(zip(*sent["future"].values()))
+    mappings = call("GET", f"{project}/runs/{id}/mapping")["seasons"]
+    assert [mapping["months"] for mapping in mappings] == seasons
+    _, *report = csv.reader(call("GET", f"{project}/runs/{id}/monthly.csv").splitlines())
+
+    for months, mapping in zip(seasons, mappings):
+        sides = [dated_in(months, **samples) for samples in (sent["training"], observed)]
+        quantiles = [list(plain_quantiles(samples, len(sides[0]))) for samples in sides]
+        for side, expected in zip(["model", "observed"], quantiles):
+            assert mapping[side] == [float(quantile) for quantile in expected], (months, side)
+
+        correct = functools.cache(lambda raw: plain_correction(*quantiles, Fraction(str(raw))))
+        for raw, corrected in {row[1:] for row in sheet if int(row[0][5:7]) in months}:
+            assert Fraction(corrected) == correct(raw), (months, raw, corrected)
+
+        for month in months:
+            real, past, future = (
+                dated_in([month], **samples) for samples in (observed, sent["training"], sent["future"])
+            )
+            columns = [real, past, list(map(correct, past)), future, list(map(correct, future))]
+            assert list(map(Fraction, report[month - 1])) == [month, *map(plain_mean, columns)], month
+
+
 def check_one_too_many():
     project = add_project()
     call("PUT", f"{project}/observations/pr", series(1981, [1] * (MAX_VALUES + 1)), 400)
@@ -158,9 +204,12 @@ def check_fullest_project():
     assert refusal["code"] == "too_many_runs"
     assert count(project, "true") == 10_000
 
-    # It can be deleted while its runs are being corrected.
+    # Its seasons can be changed, and it can be deleted, while its runs are being corrected.
     call("PUT", f"{project}/observations/pr", series(1981, [2, 3]), 204)
     wait_for(lambda: count(project, "status = 'corrected'") >= 100)
+    seasons = [[month] for month in range(1, 13)]
+    call("PUT", f"{project}/observations/pr/seasons", {"seasons": seasons}, 204)
+    wait_for(lambda: count(project, "status = 'uncovered'") >= 100)
     call("DELETE", project, status=204)
 
 
@@ -170,6 +219,7 @@ try:
     wait_for(is_up)
     token = call("POST", "/join", {"name": "ann", "password": "ann's long password"})["token"]
     check_largest_batch()
+    check_largest_seasons()
     check_one_too_many()
     check_fullest_project()
 finally:
