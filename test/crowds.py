@@ -4,6 +4,7 @@ import http.client
 import json
 import os
 import resource
+import selectors
 import subprocess
 import time
 import urllib.parse
@@ -11,6 +12,7 @@ import urllib.parse
 # With this memory the server runs 512 short requests and 3,072 long ones, and holds 256 MiB of bodies.
 MEMORY = "1G"
 CROWD = 3_500
+MOST_UNANSWERED = 1_536  # twice a full queue
 PASSWORD = "a long password"
 ADDRESS = urllib.parse.urlparse(os.environ["URL"]).netloc
 
@@ -91,6 +93,22 @@ def hold_runs(project):
     return psql
 
 
+def send_crowd(tokens, write, size):
+    """Keeps pace with the server's refusals. A faster burst can fill its slots before the senders
+    have been looked up, and the rest then get a plain 503 that's nothing to do with the queue."""
+    crowd = []
+    with selectors.DefaultSelector() as unanswered:
+        for n in range(size):
+            if len(unanswered.get_map()) >= MOST_UNANSWERED:
+                answered = unanswered.select(timeout=24)
+                assert answered, "the server is holding more writes than a queue may"
+                for key, _ in answered:
+                    unanswered.unregister(key.fileobj)
+            crowd.append(send(tokens[n % len(tokens)], *write))
+            unanswered.register(crowd[-1].sock, selectors.EVENT_READ)
+    return crowd
+
+
 def check_crowd(owners, kind, size):
     (busy, writes), (other, others_writes) = add_project(owners), add_project({"ann": owners["ann"]})
     write, repeat_status = writes[kind]
@@ -100,7 +118,7 @@ def check_crowd(owners, kind, size):
         slow = send(tokens[0], "PUT", f"{busy}/observations/pr", encoded(series(1990)))
         time.sleep(0.5)
         began = time.monotonic()
-        crowd = [send(tokens[n % len(tokens)], *write) for n in range(size)]
+        crowd = send_crowd(tokens, write, size)
         time.sleep(1)
         call(owners["ann"], "GET", f"{other}/runs")
         call(owners["ann"], *others_writes[kind][0])
