@@ -127,6 +127,7 @@ fn correct(inputs: Inputs) -> Correction {
   spec owed = seasonal.fit(inputs.seasons, inputs.training, inputs.observed)
   claim result.revision == inputs.revision and result.upload_id == inputs.upload_id
   claim result.seasons == inputs.seasons and result.fit == owed
+  claim never panics
   claim if result.outcome is :corrected(amounts) {
     amounts.size == inputs.future.size
       and every at, sample in inputs.future { owed.correct(sample) == some(amounts[at]) }

@@ -1,6 +1,6 @@
 // Quantile mapping with a mapping for each season.
 import ./calendar { Day, Month }
-import ./mapping { Amount, Mapping, Samples, Value }
+import ./mapping { Amount, Mapping, Value }
 import ./seasons { Season, Seasons, month_has_one_season }
 
 pub data Sample { month: Month, value: Value }
@@ -23,12 +23,21 @@ pub data SeasonFit { months: Season, mapping: Mapping? }
 
 // It has each season, in the order that they were given.
 pub type Fit { pub readonly seasons: List<SeasonFit> }
+  claim every month: Month {
+    any season in @seasons { season.months.has(month) }
+  }
 
 pub fn fit(seasons: Seasons, training: [Sample], observed: [Sample]) -> Fit {
   claim result.seasons.size == seasons.size
   claim every at, fitted in result.seasons {
     fitted.months == seasons[at]
       and fitted.mapping == mapping_alone(seasons[at], training, observed)
+  }
+
+  prove every month: Month {
+    any season in seasons { season.has(month) }
+  } by {
+    month_has_one_season(seasons, month)
   }
 
   Fit { seasons: seasons.map(season => fit_season(season, training, observed)) }
@@ -50,12 +59,16 @@ pub fn values_in(months: [Month], samples: [Sample]) -> List<Value> {
 
 // Returns none if this month's season has no mapping.
 pub fn Fit.mapping_for(self, month: Month) -> read Mapping? {
+  claim never panics
+
   season =
     @seasons.first_where(season => season.months.has(month)) else panic("every month has a season")
   season.mapping
 }
 
 pub fn Fit.correct(self, sample: Sample) -> Amount? {
+  claim never panics
+
   found = try @mapping_for(sample.month)
   found.correct(sample.value)
 }
@@ -63,7 +76,7 @@ pub fn Fit.correct(self, sample: Sample) -> Amount? {
 // Returns, in ascending order, the months of the samples that can't be corrected.
 pub fn Fit.uncovered_months(self, samples: [Sample]) -> List<Month> {
   claim every at in 1..result.size { result[at - 1] < result[at] }
-  claim every month in calendar.months {
+  claim every month: Month {
     result.has(month) == samples.any(sample => sample.month == month and @correct(sample) is none)
   }
 
