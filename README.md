@@ -2,7 +2,8 @@
 
 An HTTP service on Postgres that corrects the bias of climate ensemble runs. A project uploads the
 observations for its training years and registers its runs. In the background, the service fits a
-quantile mapping for each run and corrects its future values, which members download as CSV.
+quantile mapping for each season of a run and corrects its future values, which members download
+as CSV.
 
 ## Running it
 
@@ -16,11 +17,13 @@ database. To try it on a development database, run `sh kit/bin/with-database tmp
 The service belongs on a network of trusted people. Anyone who can reach it may join, an owner may
 add any account to a project without asking its holder, and storage has no quota.
 
-To upgrade from a build that's older than the migration `require_quantile_for_each_value`, stop its
-copies first. They won't start again, and the database refuses a mapping that has too few quantiles.
-Before it listens, the new build discards the correction of each run that has over 101 training
-values, which takes about 8 s for 1,000 of the largest. Those runs are `pending` until they've been
-corrected again.
+To upgrade from a build that has no seasons, stop its copies first, since one that replaced some
+observations would lose their seasons. They won't start again. Existing corrections stay.
+
+If that build is also older than the migration `require_quantile_for_each_value`, its mappings may
+have too few quantiles. Before it listens, the new build then discards the correction of each run
+that has over 101 training values, which takes about 8 s for 1,000 of the largest. Those runs are
+`pending` until they've been corrected again.
 
 ## An example
 
@@ -54,10 +57,11 @@ The last command prints:
 
 ## How a value is corrected
 
-The mapping pairs N quantiles of the run's training values with those of the observations, where N
-is the number of training values, but at least 101. Quantile i, from 0 to N − 1, is taken at the
+A value belongs to the season of its date's month, and is corrected by that season's mapping. The
+mapping pairs N quantiles of the season's training values with those of its observations, where N is
+the number of those training values, but at least 101. Quantile i, from 0 to N − 1, is taken at the
 probability i / (N − 1), and is interpolated between the two nearest ranks, as NumPy and R do by
-default. One mapping serves all seasons.
+default. The maximums and minimums below are the season's too.
 
 | A value that is | Becomes |
 |-|-|
@@ -74,6 +78,41 @@ above zero and below 0.000001 gets 400, since little of it would be left.
 Leave missing days out. A value of exactly -9999 gets 400, but any other marker within a billion of
 zero, such as -999, is taken as real.
 
+## Seasons
+
+A variable has one season of twelve months, until an editor chooses others:
+
+```sh
+api $project/observations/tas/seasons -X PUT -H "$ann" \
+  -d '{"seasons": [[12,1,2], [3,4,5], [6,7,8], [9,10,11]]}'
+```
+
+Each month has to appear exactly once, and no season may be empty. A season's months needn't be
+adjacent. The variable needs observations first, and replacing them keeps its seasons. The choice
+applies to all of its runs in the project, which are corrected again unless only the order differs.
+Months are shown ascending, and seasons by their lowest month.
+
+With one season, a run's mapping is `{"model": […], "observed": […]}`. With several, it's
+`{"seasons": [{"months": […], "model": […], "observed": […]}, …]}`, for those that have a mapping.
+
+A season that lacks training values or observations has none. If a future value falls in it, the run
+becomes `uncovered`, and its `uncovered_months` lists the months of those values. Its download,
+mapping and report get 409 `uncovered` until new observations or seasons cover it.
+
+To see what a choice does, download a run's `monthly.csv`, which has a row for each of the 12 months:
+
+    month,observed,training_raw,training_corrected,future_raw,future_corrected
+    1,5,9,5,16.5,12.5
+    2,,,,,
+
+Each cell is the exact mean of that month's values over all years, rounded down at the ninth place.
+`training_corrected` is the mean of the training values, each corrected by its season's mapping. A
+cell with no values or no mapping is empty.
+
+**Quantile mapping can stretch a model's trend, and narrower seasons may stretch it more.** In one
+30-year temperature study, a warming of 4 degrees became 5.3 with twelve seasons. The report shows
+this: compare `future_raw` less `training_raw` with `future_corrected` less `training_corrected`.
+
 ## Routes
 
 `P` stands for `/projects/:project`. A role includes those before it: viewer, editor, owner. Whoever
@@ -85,10 +124,12 @@ isn't in a project gets 404 from its routes.
 | `POST /logout` | signed in | Ends the session |
 | `POST /projects`, `GET /projects` | signed in | Creates a project that you own, or lists yours |
 | `GET /runs` | signed in | Browses the runs of all your projects |
-| `GET P`, `GET P/members`, `GET P/observations` | viewer | Shows the project, its members or its observed variables |
+| `GET P`, `GET P/members`, `GET P/observations` | viewer | Shows the project, its members, or its observed variables and their `seasons` |
 | `GET P/runs`, `GET P/runs/:id` | viewer | Browses its runs, or shows one |
 | `GET P/runs/:id/corrected.csv`, `GET P/runs/:id/mapping` | viewer | The corrected series, or all the quantiles. 409 until it's corrected |
+| `GET P/runs/:id/monthly.csv` | viewer | Each month's means, before and after correction. 409 until it's corrected |
 | `PUT P/observations/:variable` | editor, key | Replaces a variable's observations, and corrects its runs again |
+| `PUT P/observations/:variable/seasons` | editor | Chooses a variable's seasons, and corrects its runs again |
 | `POST P/runs` | editor, key | Registers a batch of runs, all or none, and returns their `ids` |
 | `DELETE P/runs/:id` | editor | Deletes a run |
 | `POST P/members` | owner | Gives the account with this `name` this `role` |
@@ -97,8 +138,8 @@ isn't in a project gets 404 from its routes.
 | `DELETE P` | owner | Deletes the project and everything in it |
 | `GET /healthz` | anyone | Says whether the server is ready |
 
-A run's `status` is `awaiting_observations`, `pending` or `corrected`. To tell apart one model's runs
-under one scenario, give each a `realization`, which is `r1` by default.
+A run's `status` is `awaiting_observations`, `pending`, `corrected` or `uncovered`. To tell apart one
+model's runs under one scenario, give each a `realization`, which is `r1` by default.
 
 Browsing takes a `filter`, such as `model in ("CESM2", "MIROC6") and status != "corrected"`, and a
 `sort`, where a minus means descending. Both can use `id`, `project`, `model`, `scenario`, `variable`,
@@ -108,32 +149,38 @@ the matches. Every list takes a `limit` of up to 100, and as `after`, the previo
 A script that may retry an upload should send an `idempotency-key` header, so that a repeat gets the
 first reply.
 
-In a project that has thousands of long runs, replacing observations or deleting the project can take
-minutes. Each is allowed 30, so give the client and any proxy as long. Meanwhile the project's other
-writes wait. One that gets 503 `project_busy` has saved nothing, so send it again.
+In a project that has thousands of long runs, replacing observations, changing seasons or deleting the
+project can take minutes. Each is allowed 30, so give the client and any proxy as long. Meanwhile the
+project's other writes wait. One that gets 503 `project_busy` has saved nothing, so send it again.
 
 ## What's proved and what's tested
 
 Proved, for every input:
-- Under one mapping, a larger value is never corrected to less than a smaller one.
-- A value above the training maximum, or below the minimum, gets exactly that end's offset, and the
-  ends of a fitted mapping are the true minimums and maximums of the samples.
+- Each value gets exactly the correction that a run with only its season's training values and
+  observations would give it. No other season's samples change it.
+- Within a season, a larger value is never corrected to less than a smaller one.
+- A value above its season's training maximum, or below the minimum, gets exactly that end's offset,
+  and the ends of a fitted mapping are the true minimums and maximums of the season's samples.
 - Reordering the training values or the observations changes no corrected value, with or without ties.
-- A value inside the training range is corrected to one inside the observed range.
+- A value inside its season's training range is corrected to one inside its observed range.
 - The number of quantiles, each of them, the one that a tie gets, and each value between two of them
   is just as "How a value is corrected" says, to the last decimal place.
-- If a run has over 100 training values, all different, and there are just as many observations,
+- If a season has over 100 training values, all different, and there are just as many observations,
   correcting those training values gives back exactly the observations, rank for rank.
-- If a run's training values are the observations plus a constant, exactly that constant is taken
-  from every value. So a model with no bias is left as it is.
-- The background work computes one result for each future value, in order, by the mapping that it
-  fitted from the samples it was given, and returns that same mapping.
+- If a season's training values are its observations plus a constant, exactly that constant is taken
+  from every value in it. So a model with no bias is left as it is.
+- The background work computes one result for each future value, in order, by the mappings that it
+  fitted from the samples and seasons it was given, and returns those same mappings.
+- It finds a run uncovered just when a future value's season lacks training values or observations,
+  and then gives just the months of those values, ascending.
+- Each of the report's means is exact, rounded down at the ninth place, and is missing just when
+  there are no values or no mapping.
 
 Proved, for every route, including any that's added later:
 - It reaches a project's runs and observations only after the caller's membership of that project
   has been looked up and found, in the same request. The one other way to runs, which `GET /runs`
   takes, is limited to the projects of the signed-in caller.
-- It changes a run or an observed series only after it has found the caller, or their key's creator,
+- It changes a run, an observed series or its seasons only after it has found the caller, or their key's creator,
   to be an editor or an owner there, and in a transaction that has locked the project. That leaves
   out deleting a whole project.
 
@@ -143,9 +190,11 @@ project's rows. `stet test` refuses a statement that names a table directly. The
 no caller, and the library gives it each run's own project.
 
 Only tested:
-- Reading and rounding uploads, loading a run's samples, saving its results and writing the CSV,
-  where each date stays with its own values, in the order of the upload. A download and a mapping
-  of 200,000 values are compared with a plain version in exact fractions.
+- Reading and rounding uploads, finding a date's month, loading a run's samples, saving its results,
+  showing each season's mapping and writing the CSVs. In a download, each date stays with its own
+  values, in the order of the upload. A download, a mapping and a report of 200,000 values are
+  compared with a plain version in exact fractions.
+- That seasons are checked, put in order, and kept when their observations are replaced.
 - That the rows which come back never show or count a run from another project, and that a key only
   uploads to its own. Every route is tried as a stranger and as someone who has been removed. Lists
   and totals are compared with a plain list as members come and go, and an outsider gets the same
@@ -154,18 +203,22 @@ Only tested:
 - That an upload saves nothing once its sender's role, key or session has ended, even if that
   happens while it's arriving or waiting to be saved.
 - That a batch is saved whole, and that a run ends up corrected from the latest observations,
-  through races, crashes and lost replies.
-- That an upgrade corrects again the runs that had too few quantiles, and no others.
+  through races, crashes and lost replies. A change of seasons is tried with races and a crash.
+- That once a change of seasons or observations has been answered, nothing from the earlier ones is shown.
+- That an upgrade corrects again the runs that had too few quantiles, and no others, and that a run
+  which was corrected before there were seasons has a report.
 - That a crowd of writes to a busy project, from one member or many, holds up no other project, that
   strangers don't delay a member's write, and that a project can be deleted or corrected again when
   that takes minutes. A held lock stands in for a large project. The largest crowd is 3,500 writes
-  of one kind, on the built server.
+  of one kind, on the built server, with up to 1,536 unanswered at once.
 - That a series is refused if it's too small to keep or has -9999, and still opens if it's already saved.
 - The limits on a series' values, a batch's runs, a project's runs and variables, and someone's projects.
 
 Checked by the database at every commit, whichever route, job or other program made it:
 - A project has an owner, and no run is registered twice.
-- A run has results only while its status is `corrected`, and they name the upload of observations
-  that they were made from. That has to be its variable's current upload, whose values can't be edited.
-- A saved mapping has at least as many quantiles as its run has training values.
+- A run has results only while its status is `corrected`, and uncovered months only while it's
+  `uncovered`. Either names the seasons and the upload of observations that it came from. Those have
+  to be its variable's current ones, and an upload's values can't be edited.
+- A run's mappings have, in all, at least as many quantiles as it has training values, unless one of
+  its seasons has no mapping.
 - A run is `awaiting_observations` just when its variable has none.
