@@ -1,7 +1,9 @@
 # Notes
 
 ## Open questions about the spec
-None.
+- Should an upload key be able to copy a run from another project? Whoever may push may send a copy,
+  but rule 5 keeps a key to its own project. So it gets 404 for any other project's run, even one
+  that its creator can see, and no copy that a key sends can succeed.
 
 ## Rules that must always hold
 1. Within a season, a larger value is never corrected to less than a smaller one.
@@ -25,6 +27,9 @@ None.
 15. Once a change of seasons or observations has been answered, nobody is shown a download, mapping,
     report or `uncovered` status that comes from the earlier ones.
 16. Each month is in exactly one of a variable's seasons, and no season is empty.
+17. A copy of a run gives exactly the answers that pushing the original's upload to its project would.
+18. Copying never changes the original. Afterwards, nothing done to either run, or to its project,
+    changes the other.
 
 ## Other rules
 - A tie gets the middle quantile, or the lower of the two in the middle. So if a model has more than
@@ -51,6 +56,10 @@ None.
   A model, a scenario and a realization each have up to 100 bytes.
 - Pushing a run whose model, scenario, variable, realization and period are already registered gets
   409. To replace it, delete it first.
+- A run can only be copied by someone who's in its project, in any role (rule 4). Anyone else gets
+  the same 404 as for an id that names no run. The original and that membership are read together,
+  once it's the copy's turn to be saved, and a copy that has read them goes ahead.
+- A copy is an upload to the project that it's sent to. It never waits for the original's project.
 - A key stops working when its creator leaves the project, and is refused while they're a viewer.
 - If its sender's role changes while an upload is waiting to be saved, it gets 404.
 - A project's writes take turns. One that waits too long, which is 25 to 30 seconds, gets 503 and
@@ -59,6 +68,7 @@ None.
   each copy, a project's uploads may hold an eighth of the memory limit in bodies. They, and its other
   changes, may each hold a quarter of the slots for long requests, which is 768 with 1 GB of memory.
   If thousands come faster than their senders can be looked up, some get a 503 that has no code.
+  Other projects' reads and writes are still served meanwhile.
 - An upload has at most 32 MiB and 1,000 runs, and a series has 1 to 200,000 values.
 - A project has at most 10,000 runs and 1,000 observed variables. Someone who is in 100 projects
   that they created can't create another.
