@@ -56,7 +56,7 @@ fn upload_observations(
 }
 
 fn replace_observations(uploader: Uploader, edit tx: Tx, variable: Variable, observed: Series) {
-  observed.check_within(projects.training_years(uploader, edit tx), "dates")
+  series.check_within(observed.dates, projects.training_years(uploader, edit tx), "dates")
 
   observations = uploader.observations()
   kept = tx.execute_one<AsText<Seasons>>(

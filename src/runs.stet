@@ -8,8 +8,9 @@ import server/http { Later, Request, Response, SignedIn }
 import server/row
 import server/verbs { Verbs }
 import ./access { Member, Runs, Uploader }
-import ./calendar { Month, Years }
+import ./calendar { Day, Month, Years }
 import ./corrections { Status }
+import ./mapping { Samples }
 import ./projects
 import ./series { Series, Variable }
 import ./turns
@@ -36,6 +37,33 @@ data NewRun is Json {
   future: Series,
 }
 
+// What's saved of a run's upload. Its values have been judged and rounded.
+data Contents is Row {
+  model: Text,
+  scenario: Text,
+  variable: Text,
+  realization: Text,
+  period: Years,
+  training_dates: List<Day>,
+  training_amounts: Samples,
+  future_dates: List<Day>,
+  future_amounts: Samples,
+}
+
+fn NewRun.contents(self) -> Contents {
+  Contents {
+    model: @model,
+    scenario: @scenario,
+    variable: @variable,
+    realization: @realization,
+    period: @period,
+    training_dates: @training.dates,
+    training_amounts: @training.amounts(),
+    future_dates: @future.dates,
+    future_amounts: @future.amounts(),
+  }
+}
+
 type NewRuns = List<NewRun> where 1 <= it.size <= 1_000
 
 data Batch is Json { runs: NewRuns }
@@ -58,18 +86,15 @@ fn push_runs(
 fn register(uploader: Uploader, edit tx: Tx, batch: Batch) -> Pushed {
   training_years = projects.training_years(uploader, edit tx)
   for at, new in batch.runs {
-    new.training.check_within(training_years, "runs[{at}].training.dates")
-    new.future.check_within(new.period, "runs[{at}].future.dates")
+    series.check_within(new.training.dates, training_years, "runs[{at}].training.dates")
+    series.check_within(new.future.dates, new.period, "runs[{at}].future.dates")
   }
 
-  registered = row.required(tx.one<Int>("select count(*) from {uploader.runs()}"))
-  if registered > max_runs_per_project - batch.runs.size {
-    fail error.conflict(code: "too_many_runs")
-  }
+  check_room(uploader, edit tx, batch.runs.size)
 
   var ids = List<Uuid>()
   for at, new in batch.runs {
-    id = insert_run(uploader, edit tx, new)
+    id = insert_run(uploader, edit tx, new.contents())
       else fail error.conflict("runs[{at}] is already registered", code: "duplicate_run")
     ids.push(id)
   }
@@ -77,8 +102,13 @@ fn register(uploader: Uploader, edit tx: Tx, batch: Batch) -> Pushed {
   Pushed { ids }
 }
 
+fn check_room(uploader: Uploader, edit tx: Tx, more_runs: Size) {
+  registered = row.required(tx.one<Int>("select count(*) from {uploader.runs()}"))
+  if registered > max_runs_per_project - more_runs { fail error.conflict(code: "too_many_runs") }
+}
+
 // Returns none if the project already has this run.
-fn insert_run(uploader: Uploader, edit tx: Tx, new: NewRun) -> Uuid? {
+fn insert_run(uploader: Uploader, edit tx: Tx, new: Contents) -> Uuid? {
   status = corrections.first_status(uploader, edit tx, new.variable)
   tx.execute_one<Uuid>("""
     insert into {uploader.runs()} (
@@ -87,8 +117,8 @@ fn insert_run(uploader: Uploader, edit tx: Tx, new: NewRun) -> Uuid? {
     values (
       {new.model}, {new.scenario}, {new.variable}, {new.realization},
       {new.period.first}, {new.period.last}, {status},
-      {new.training.dates}::text[], {new.training.amounts()}::numeric[],
-      {new.future.dates}::text[], {new.future.amounts()}::numeric[])
+      {new.training_dates}::text[], {new.training_amounts}::numeric[],
+      {new.future_dates}::text[], {new.future_amounts}::numeric[])
     on conflict (project, variable, model, scenario, realization, first_year, last_year) do nothing
     returning id
     """)

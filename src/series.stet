@@ -41,8 +41,8 @@ pub data Series { dates: List<Day>, values: Readings }
 pub Series is Json
 
 // Fails with 400 if a date is outside `years`. `field` is where the request has these dates.
-pub fn Series.check_within(self, years: Years, field: error.Sentence) {
-  if @dates.find_where(day => not years.has(day)) is some(at) {
+pub fn check_within(dates: [Day], years: Years, field: error.Sentence) {
+  if dates.find_where(day => not years.has(day)) is some(at) {
     fail error.bad_request("{field}[{at}] must be in the years {years.first} to {years.last}")
   }
 }
