@@ -275,6 +275,11 @@ pub fn runs_of(caller: SignedIn<Text>) -> sql.Rows<Runs> {
   Runs.readable_in(Seats.tenants_of(caller.owner()))
 }
 
+// The runs that they may copy. A key only reaches its own project, whichever its creator is in.
+pub fn Uploader.originals(self) -> sql.Rows<Runs> {
+  if api_keys_sql.caller_key_id(@caller) is none { runs_of(@caller) } else { @runs().read_only() }
+}
+
 // ## The background work
 // It has no caller. It finds every project's pending runs, and is given each run's own project.
 

@@ -38,6 +38,9 @@ fn set_up_lab(name: Str) -> Customer {
     expect owner.get("{runs}?filter=first_year%3D2041&sort=-model").int_at("total") == 2
   }
 
+  spare = scenes.add_run(owner, scenes.add_project(owner), scenes.new_run("{name}-3"))
+  expect scenes.copy_run(owner, spare, project).status() == 201
+
   Customer {
     people: [owner, editor, viewer, script],
     refused: [(viewer, "POST PUT DELETE /projects/:project/*")],

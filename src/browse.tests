@@ -80,6 +80,7 @@ test "no reply, count or refusal tells an outsider whether a project has a run" 
 
     wait(2s)
     id = pushed.text_at("ids.0")
+    for project in [hers, his] { _ = scenes.copy_run(bo, "{hers}/runs/{id}", project) }
     for project in [hers, his] { _ = push(bo, project, [new_run("B")]) }
     for project in [hers, his] { _ = scenes.set_seasons(bo, project, scenes.twelve_seasons) }
     for project in [hers, his] { _ = bo.delete("{project}/runs/{id}") }

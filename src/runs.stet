@@ -20,6 +20,7 @@ pub fn add_routes(edit router: http.Router<Text>) {
   router.with(turns.options, group => group.write("DELETE /projects/:project/runs/:id", delete_run))
   router.with(series.upload_options, group => {
     group.write("POST /projects/:project/runs", push_runs)
+    group.write("POST /projects/:project/runs/copy", copy_run)
   })
 }
 
@@ -100,6 +101,35 @@ fn register(uploader: Uploader, edit tx: Tx, batch: Batch) -> Pushed {
   }
 
   Pushed { ids }
+}
+
+data CopyOf is Json { run: Uuid }
+data Copied is Json { id: Uuid }
+data Original is Row { id: Uuid, contents: Contents }
+
+fn copy_run(
+  caller: SignedIn<Text>,
+  request: Request,
+  project: Str,
+  body: Later<CopyOf>,
+  sent: http.Body,
+) -> Response {
+  access.upload(caller, request, project, body, sent.bytes.size, (uploader, tx, wanted) => {
+    // A repeat only shows the copy's id, so its sender needn't still be able to see the original.
+    http.json(201, json.encode(register_copy(uploader, edit tx, wanted.run))).any_repeat()
+  })
+}
+
+// One statement reads the whole original, so it needs no lock, and a busy project can't delay it.
+fn register_copy(uploader: Uploader, edit tx: Tx, original_id: Uuid) -> Copied {
+  original = error.found(tx.find<Original>(uploader.originals(), original_id)).contents
+  training_years = projects.training_years(uploader, edit tx)
+  series.check_within(original.training_dates, training_years, "training.dates")
+  check_room(uploader, edit tx, 1)
+
+  id = insert_run(uploader, edit tx, original)
+    else fail error.conflict("this run is already registered", code: "duplicate_run")
+  Copied { id }
 }
 
 fn check_room(uploader: Uploader, edit tx: Tx, more_runs: Size) {

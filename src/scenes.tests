@@ -88,6 +88,12 @@ pub fn add_run(client: TestClient, project: Str, run: Text) -> Text {
   "{project}/runs/{push(client, project, [run]).text_at("ids.0")}"
 }
 
+// `run` is the original's path.
+pub fn copy_run(client: TestClient, run: Str, project: Str) -> Reply {
+  id = run.cut_last('/').1 else panic("it's a path")
+  client.post("{project}/runs/copy", json.object().put("run", id).finish())
+}
+
 pub fn becomes_corrected(client: TestClient, run: Str) -> Bool {
   becomes_true(2m, () => client.get(run).text_at("status") == "corrected")
 }

@@ -14,29 +14,29 @@ import ./scenes {
 
 with scenarios, Keys, KeyChecks = FakeKeys.with_keys([("DATABASE_URL", "".bytes)])
 
-type Monthly = List<(Int, F64)>  // Each value follows its month.
+pub type Monthly = List<(Int, F64)>  // Each value follows its month.
 
-fn series_in(year: Int, samples: Monthly) -> Text {
+pub fn series_in(year: Int, samples: Monthly) -> Text {
   dates = samples.map(((month, _)) => "{year}-{month.zero_pad(2)}-15")
   scenes.series(dates, samples.map(((_, value)) => value))
 }
 
-fn observe(client: TestClient, project: Str, samples: Monthly, variable: Str = "tas") {
+pub fn observe(client: TestClient, project: Str, samples: Monthly, variable: Str = "tas") {
   expect client.put("{project}/observations/{variable}", series_in(1990, samples)).status() == 204
 }
 
-fn new_run(model: Str, training: Monthly, future: Monthly) -> Text {
+pub fn new_run(model: Str, training: Monthly, future: Monthly) -> Text {
   scenes.run_of(model, series_in(1990, training), series_in(2050, future))
 }
 
-const observed: Monthly = [(1, 0), (1, 10), (7, 20), (7, 30)]
-const one_higher: Monthly = [(1, 1), (1, 11), (7, 21), (7, 31)]
+pub const observed: Monthly = [(1, 0), (1, 10), (7, 20), (7, 30)]
+pub const one_higher: Monthly = [(1, 1), (1, 11), (7, 21), (7, 31)]
 
-fn run_a(model: Str = "A") -> Text {
+pub fn run_a(model: Str = "A") -> Text {
   new_run(model, [(1, 4), (1, 14), (7, 12), (7, 32)], [(7, 13), (1, 13), (1, 20), (7, 10)])
 }
 
-const a_by_year: Str = "15 15 23.333333333 7.5"
+pub const a_by_year: Str = "15 15 23.333333333 7.5"
 const a_by_month: Str = "20.5 9 16 18"
 const a_report_by_month: List<Text> = ["1,5,9,5,16.5,12.5", "7,25,22,25,11.5,19.25"]
 
@@ -45,13 +45,13 @@ fn last_column(sheet: Reply) -> Text {
 }
 
 // Waits for the run's corrected values.
-fn corrected(client: TestClient, run: Str) -> Text {
+pub fn corrected(client: TestClient, run: Str) -> Text {
   expect becomes_corrected(client, run)
   last_column(client.get("{run}/corrected.csv"))
 }
 
 // Waits for the run's uncovered months.
-fn uncovered(client: TestClient, run: Str) -> Text {
+pub fn uncovered(client: TestClient, run: Str) -> Text {
   expect becomes_true(2m, () => client.get(run).text_at("status") == "uncovered")
   client.get(run).json_at("uncovered_months")
 }
@@ -67,7 +67,7 @@ fn mapped(client: TestClient, run: Str) -> List<Text> {
 }
 
 // Returns the report's rows that aren't empty.
-fn filled_rows(sheet: Reply) -> List<Text> {
+pub fn filled_rows(sheet: Reply) -> List<Text> {
   [header, ..] = sheet.body.lines() else panic("it has a header")
   expect header == "month,observed,training_raw,training_corrected,future_raw,future_corrected"
   rows = sheet.body.lines()[1..]

@@ -1,0 +1,250 @@
+// Copying a run into another project.
+import keys { FakeKeys }
+import server/db
+import server/scenarios { TestClient, wait }
+import server/test_db
+import ./scenes {
+  add_project, add_run, copy_run, join, one_season, set_role, set_seasons, twelve_seasons,
+  with_server,
+}
+import ./seasonal_runs {
+  a_by_year, corrected, filled_rows, new_run, observe, observed, one_higher, run_a, series_in,
+  uncovered,
+}
+
+with scenarios, Keys, KeyChecks = FakeKeys.with_keys([("DATABASE_URL", "".bytes)])
+
+// Ann owns both projects. `a` is the path of run A, which is in Alps and has been corrected.
+data Lab { ann: TestClient, alps: Text, baltic: Text, a: Text }
+
+const a_in_baltic: Str = "16 16 24.333333333 8.5"
+
+fn with_lab(scene: fn(Lab)) {
+  with_server(() => {
+    ann = join("ann")
+    (alps, baltic) = (add_project(ann), add_project(ann))
+    observe(ann, alps, observed)
+    observe(ann, baltic, one_higher)
+    a = add_run(ann, alps, run_a().replace(`"period"`, `"realization":"r3","period"`))
+    expect corrected(ann, a) == a_by_year
+    scene(Lab { ann, alps, baltic, a })
+  })
+}
+
+// Returns the copy's path.
+fn Lab.add_copy(self, run: Str, project: Str) -> Text {
+  copied = copy_run(@ann, run, project)
+  expect copied.status() == 201
+  "{project}/runs/{copied.text_at("id")}"
+}
+
+// Returns the project's path.
+fn Lab.add_project_for(self, first: Int, last: Int) -> Text {
+  body = scenes.new_project.replace("1981", "{first}").replace("2010", "{last}")
+  "/projects/{@ann.post("/projects", body).text_at("id")}"
+}
+
+fn Lab.total(self) -> Int { @ann.get("/runs").int_at("total") }
+
+// Returns the run's download, mapping and report.
+fn Lab.results(self, run: Str) -> List<Text> {
+  ["corrected.csv", "mapping", "monthly.csv"].map(name => {
+    reply = @ann.get("{run}/{name}")
+    expect reply.status() == 200
+    reply.body
+  })
+}
+
+// Returns every column of the run, and the version of its row, which any update would change.
+fn saved_row(run: Str) -> List<List<Text?>> {
+  id = run.cut_last('/').1 else panic("it's a path")
+  rows = test_db.rows("select xmin::text, run::text from run where id::text = {id}")
+  expect rows.size == 1
+  rows
+}
+
+test "a copy is the same run with an id of its own, and is corrected by its new project" {
+  with_lab(lab => {
+    before = saved_row(lab.a)
+    path = lab.add_copy(lab.a, lab.baltic)
+    (original, shown) = (lab.ann.get(lab.a), lab.ann.get(path))
+    for field in ["model", "scenario", "variable", "realization", "period"] {
+      expect shown.json_at(field) == original.json_at(field)
+    }
+
+    for field in ["id", "created_at"] { expect shown.text_at(field) != original.text_at(field) }
+    expect shown.text_at("realization") == "r3"
+    expect "/projects/{shown.text_at("project")}" == lab.baltic
+    expect corrected(lab.ann, path) == a_in_baltic
+    expect saved_row(lab.a) == before and corrected(lab.ann, lab.a) == a_by_year
+    expect lab.total() == 2
+  })
+}
+
+test "a copy follows its own project's seasons, and outlasts the original's project" {
+  with_lab(lab => {
+    _ = set_seasons(lab.ann, lab.baltic, twelve_seasons)
+    path = lab.add_copy(lab.a, lab.baltic)
+    expect corrected(lab.ann, path) == "21.5 10 17 19"
+    expect filled_rows(lab.ann.get("{path}/monthly.csv"))[1] == "7,26,22,26,11.5,20.25"
+
+    before = lab.results(path)
+    expect lab.ann.delete(lab.alps).status() == 204
+    expect lab.results(path) == before
+
+    _ = set_seasons(lab.ann, lab.baltic, one_season)
+    expect corrected(lab.ann, path) == a_in_baltic
+  })
+}
+
+test "a copy takes neither the status nor the results of its original" {
+  with_lab(lab => {
+    _ = set_seasons(lab.ann, lab.alps, twelve_seasons)
+    run_b = new_run("B", [(1, 4), (1, 14), (3, 8)], [(7, 9), (1, 9), (3, 9)])
+    b = add_run(lab.ann, lab.alps, run_b)
+    expect uncovered(lab.ann, b) == "[3,7]"
+
+    path = lab.add_copy(b, lab.baltic)
+    expect corrected(lab.ann, path) == "18.5 18.5 18.5"
+    expect lab.ann.get(path).json_at("uncovered_months") == "[]"
+
+    before = (saved_row(b), saved_row(path))
+    waiting = lab.add_copy(b, add_project(lab.ann))
+    wait(2s)
+    expect lab.ann.get(waiting).text_at("status") == "awaiting_observations"
+    expect lab.ann.delete(waiting).status() == 204
+    expect (saved_row(b), saved_row(path)) == before
+  })
+}
+
+test "a copy keeps each saved value and date exactly, in order, and doesn't judge them again" {
+  with_lab(lab => {
+    training = series_in(1990, [(1, 4), (1, 14), (7, 12), (7, 32)])
+    future = scenes.series(
+      ["2070-02-30", "2041-01-01", "2041-01-01"],
+      [999999999.123456, -9999.0000000001, 0.1234567891],
+    )
+    c = add_run(lab.ann, lab.alps, scenes.run_of("C", training, future))
+    path = lab.add_copy(c, lab.baltic)
+    expect scenes.becomes_corrected(lab.ann, path)
+    expect lab.ann.get("{path}/corrected.csv").body.lines()[1..] == [
+      "2070-02-30,999999999.123456,999999998.123456",
+      "2041-01-01,-9999,-10002",
+      "2041-01-01,0.123456789,-2.876543211",
+    ]
+  })
+}
+
+fn Lab.expect_refused(self, run: Str, project: Str, status: Int, code: Str? = none) {
+  before = @total()
+  refused = copy_run(@ann, run, project)
+  expect refused.status() == status and @total() == before
+  if code is some(expected) { expect refused.text_at("code") == expected }
+}
+
+test "a copy is refused for a bad id, a missing run, a duplicate or other training years" {
+  with_lab(lab => {
+    for body in ["\{}", `{"run": "x"}`, `{"run": null}`] {
+      expect lab.ann.post("{lab.baltic}/runs/copy", body).status() == 400 and lab.total() == 1
+    }
+
+    deleted = add_run(lab.ann, lab.alps, run_a("deleted"))
+    expect lab.ann.delete(deleted).status() == 204
+    lab.expect_refused(deleted, lab.baltic, 404)
+    lab.expect_refused(lab.a, lab.alps, 409, "duplicate_run")
+    lab.expect_refused(lab.a, lab.add_project_for(1991, 2020), 400)
+    lab.expect_refused(lab.a, lab.add_project_for(1960, 1989), 400)
+    _ = lab.add_copy(lab.a, lab.add_project_for(1990, 1990))
+  })
+}
+
+// Gives the project this many runs, of a variable that has no observations.
+fn fill(project: Str, runs: Int) {
+  with db.Pool = db.new_pool(), db.Db = test_db.of_scene() {
+    _ = db.execute(db.unchecked("""
+      insert into run (
+        project, model, scenario, variable, realization, first_year, last_year,
+        training_dates, training_amounts, future_dates, future_amounts)
+      select {project.trim_prefix("/projects/")}, 'M' || n, 'ssp245', 'pr', 'r1', 2041, 2070,
+        array['1990-01-01'], array[1], array['2050-01-01'], array[1]
+      from generate_series(1, {runs}::int) n
+      """))
+  }
+}
+
+test "a full project refuses a copy after checking its dates, and before looking for a duplicate" {
+  with_lab(lab => {
+    narrow = lab.add_project_for(1990, 1990)
+    fill(narrow, 9_999)
+    b = add_run(lab.ann, lab.alps, run_a("B"))
+    _ = lab.add_copy(b, narrow)
+
+    lab.expect_refused(lab.a, narrow, 409, "too_many_runs")
+    lab.expect_refused(b, narrow, 409, "too_many_runs")
+    training = scenes.series(["1990-01-15", "1991-01-01", "1990-07-15"], [1, 2, 3])
+    wider = add_run(lab.ann, lab.alps, scenes.run_of("C", training, series_in(2050, [(1, 1)])))
+    lab.expect_refused(wider, narrow, 400)
+  })
+}
+
+test "a copy that's repeated under its key gets its first reply, even once the original is gone" {
+  with_lab(lab => {
+    keyed = lab.ann.with_header("idempotency-key", "copy 1")
+    (first, second) = (copy_run(keyed, lab.a, lab.baltic), copy_run(keyed, lab.a, lab.baltic))
+    expect (first.status(), second.status()) == (201, 201) and first.body == second.body
+    expect lab.ann.get("{lab.baltic}/runs").int_at("total") == 1
+    lab.expect_refused(lab.a, lab.baltic, 409, "duplicate_run")
+
+    expect lab.ann.delete(lab.a).status() == 204
+    expect copy_run(keyed, lab.a, lab.baltic).body == first.body
+  })
+}
+
+// ## Who may copy what
+
+test "a viewer of the original may copy it to a project where they're an editor" {
+  with_lab(lab => {
+    bo = join("bo")
+    _ = set_role(lab.ann, lab.alps, "bo", "viewer")
+    expect copy_run(bo, lab.a, lab.baltic).status() == 404
+    _ = set_role(lab.ann, lab.baltic, "bo", "viewer")
+    expect copy_run(bo, lab.a, lab.baltic).status() == 403
+    _ = set_role(lab.ann, lab.baltic, "bo", "editor")
+    expect copy_run(bo, lab.a, lab.baltic).status() == 201
+  })
+}
+
+// Any other refusal would say that the run exists, or something about it.
+test "to someone outside its project, a run is just like one that doesn't exist" {
+  was_a_member = each(false, true)
+  with_lab(lab => {
+    bo = join("bo")
+    if was_a_member {
+      _ = set_role(lab.ann, lab.alps, "bo", "owner")
+      expect lab.ann.delete(scenes.member_path(lab.ann, lab.alps, 1)).status() == 204
+    }
+
+    (has_a_copy, too_late) = (add_project(lab.ann), lab.add_project_for(1991, 2020))
+    _ = lab.add_copy(lab.a, has_a_copy)
+    for project in [lab.baltic, has_a_copy, too_late] {
+      _ = set_role(lab.ann, project, "bo", "owner")
+      hidden = copy_run(bo, lab.a, project)
+      missing = copy_run(bo, "/00000000-0000-4000-8000-000000000000", project)
+      expect (hidden.status(), missing.status()) == (404, 404) and hidden.body == missing.body
+    }
+
+    expect lab.total() == 2
+  })
+}
+
+test "a key finds only its own project's runs, even if its creator is in the original's" {
+  with_lab(lab => {
+    script = scenes.script_with(scenes.request_key(lab.ann, lab.baltic, "ann"))
+    expect copy_run(script, lab.a, lab.baltic).status() == 404
+
+    own = add_run(script, lab.baltic, run_a("B"))
+    expect copy_run(script, own, lab.baltic).text_at("code") == "duplicate_run"
+    expect copy_run(script, own, lab.alps).status() == 404
+    expect lab.total() == 2
+  })
+}
