@@ -127,6 +127,7 @@ fn behind_bulk(send: concurrent fn() -> Int) -> Int {
 type Write =
   | observe
   | push
+  | copy_run
   | choose_seasons
   | delete_run
   | set_role
@@ -138,7 +139,7 @@ type Write =
 // The status of a write, and of the same one when it's sent again.
 table statuses(write: Write) -> (Int, Int) {
   :observe or :choose_seasons or :set_role => (204, 204)
-  :push                                    => (201, 409)
+  :push or :copy_run                       => (201, 409)
   :add_key                                 => (201, 201)
   _                                        => (204, 404)
 }
@@ -149,6 +150,8 @@ data Lab {
   name: Text = "ann",
   project: Text,
   run: Text,
+  source: Text,    // Another project of the owner's,
+  original: Text,  // and a run in that.
   member: Text,
   key: Text,
 }
@@ -159,19 +162,22 @@ fn Lab.new() -> Lab {
   _ = observe(owner, project, [1])
   _ = add_run(owner, project, new_run("bulk"))
   _ = scenes.set_role(owner, project, "cy", "viewer")
+  source = add_project(owner)
   Lab {
     run: add_run(owner, project, new_run("other")),
+    original: add_run(owner, source, new_run("original")),
     member: scenes.member_path(owner, project, 1),
     key: "{project}/keys/{scenes.request_key(owner, project, "ann").text_at("id")}",
     owner,
     project,
+    source,
   }
 }
 
 // Returns the same lab, whose writes are sent by a new owner.
 fn Lab.with_new_owner(self, name: Str) -> Lab {
   owner = join(name).with_timeout(10m)
-  _ = scenes.set_role(@owner, @project, name, "owner")
+  for project in [@project, @source] { _ = scenes.set_role(@owner, project, name, "owner") }
   Lab { ..self, owner, name }
 }
 
@@ -180,6 +186,7 @@ fn Lab.send(self, write: Write) -> Int {
   reply = match write {
     :observe => observe(@owner, @project, [1])
     :push => push(@owner, @project, [new_run("new")])
+    :copy_run => scenes.copy_run(@owner, @original, @project)
     :choose_seasons => scenes.set_seasons(@owner, @project, scenes.twelve_seasons)
     :delete_run => @owner.delete(@run)
     :set_role => scenes.set_role(@owner, @project, "cy", "editor")
@@ -272,7 +279,7 @@ test "neither a slow upload nor anyone's slow write holds up a project's other w
 
 // The database is slowed, so these would take many seconds if they took turns with the member's.
 test "a crowd of strangers' writes doesn't delay a member's" {
-  write = each(Write.delete_run, :set_role, :push)
+  write = each(Write.delete_run, :set_role, :push, :copy_run)
   with_server(() => {
     lab = Lab()
     strangers = List.filled_by(4, n => join("stranger{n}"))
@@ -366,5 +373,67 @@ test "a change that's repeated under its idempotency key gets its first reply" {
     keyed = Lab { ..copy lab, owner: lab.owner.with_header("idempotency-key", "change 1") }
     expect keyed.send(write) == 204 and keyed.send(write) == 204
     expect lab.send(write) == statuses(write).1
+  })
+}
+
+// ## Copies, which have two projects
+
+test "a run is copied out of a busy project at once, even while that is being deleted" {
+  write = each(Write.observe, :delete_project)
+  with_server(() => {
+    lab = Lab()
+    _ = tasks.map_index(3, i => match i {
+      0 => hold_bulk(10s)
+      1 => {
+        wait(1s)
+        expect lab.send(write) == 204
+      }
+      else => {
+        wait(3s)
+        expect time_of(() => expect scenes.copy_run(lab.owner, lab.run, lab.source).status() == 201)
+          < 2s
+      }
+    })
+  })
+}
+
+// What may happen while a copy waits for its turn.
+type Meanwhile = original_deleted | source_deleted | removed_from_source | demoted | signed_out
+
+test "a waiting copy doesn't hold up its original, and saves nothing if it may no longer be made" {
+  meanwhile = each(Meanwhile.all)
+  with_server(() => {
+    lab = Lab()
+    second = lab.with_new_owner("di")
+    _ = tasks.map_index(5, i => match i {
+      0 => hold_bulk(15s)
+      1 => {
+        wait(1s)
+        expect lab.send(:observe) == 204
+      }
+      2 => if meanwhile is :demoted {
+        wait(2s)  // This has to queue ahead of the copy, since it needs the same lock.
+        expect scenes.set_role(lab.owner, lab.project, "di", "viewer").status() == 204
+      }
+      3 => {
+        wait(4s)
+        expect second.send(:copy_run) == if meanwhile is :signed_out { 401 } else { 404 }
+      }
+      else => {
+        wait(6s)
+        began = Clock.now()
+        reply = match meanwhile {
+          :original_deleted => lab.owner.delete(lab.original)
+          :source_deleted => lab.owner.delete(lab.source)
+          :removed_from_source => lab.owner.delete(scenes.member_path(lab.owner, lab.source, 1))
+          :demoted => observe(lab.owner, lab.source, [1])
+          :signed_out => second.owner.post("/logout", "")
+        }
+
+        expect reply.status() == 204 and Clock.now() - began < 3s
+      }
+    })
+
+    expect lab.owner.get("{lab.project}/runs").int_at("total") == 2
   })
 }

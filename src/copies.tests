@@ -1,5 +1,6 @@
 // Copying a run into another project.
 import keys { FakeKeys }
+import tasks
 import server/db
 import server/scenarios { TestClient, wait }
 import server/test_db
@@ -246,5 +247,93 @@ test "a key finds only its own project's runs, even if its creator is in the ori
     expect copy_run(script, own, lab.baltic).text_at("code") == "duplicate_run"
     expect copy_run(script, own, lab.alps).status() == 404
     expect lab.total() == 2
+  })
+}
+
+// ## Copies that overlap other work
+
+test "a copy that's retried under its key is saved once, even if a reply is lost" {
+  with_lab(lab => {
+    keyed = lab.ann.with_header("idempotency-key", "copy 1")
+    _ = simulate(only: [:lost_reply], () => copy_run(keyed, lab.a, lab.baltic))
+    expect copy_run(keyed, lab.a, lab.baltic).status() == 201 and lab.total() == 2
+  })
+}
+
+test "of copies that race each way between two projects, one of each is saved" {
+  with_lab(lab => {
+    b = add_run(lab.ann, lab.baltic, run_a("B"))
+    scenarios.set_peer("sql", :slow(20ms))
+    statuses = tasks.map_index(6, i => if i % 2 == 0 {
+      copy_run(lab.ann, lab.a, lab.baltic).status()
+    } else {
+      copy_run(lab.ann, b, lab.alps).status()
+    })
+
+    expect statuses.sorted() == [201, 201, 409, 409, 409, 409] and lab.total() == 4
+  })
+}
+
+test "a copy and a push that race for a project's last place don't both get it" {
+  with_lab(lab => {
+    fill(lab.baltic, 9_999)
+    scenarios.set_peer("sql", :slow(20ms))
+    (copied, pushed) = tasks.all(
+      () => copy_run(lab.ann, lab.a, lab.baltic).status(),
+      () => scenes.push(lab.ann, lab.baltic, [run_a("B")]).status(),
+    )
+
+    expect [copied, pushed].sorted() == [201, 409] and lab.total() == 10_001
+  })
+}
+
+// Each call to the database takes 20 ms, so these head starts put the deletion between each two of
+// the copy's calls.
+test "a copy that races its original's deletion is saved whole, or gets 404" {
+  set_time_limit(2m)
+  with_lab(lab => {
+    var statuses = Set<Int>()
+    for head_start in -300..=300 by 20 {
+      original = add_run(lab.ann, lab.alps, run_a("M{head_start}"))
+      scenarios.set_peer("sql", :slow(20ms))
+      (copied, _) = tasks.all(
+        () => {
+          wait(300ms)
+          copy_run(lab.ann, original, lab.baltic)
+        },
+        () => {
+          wait(Duration.from_ms(300 + head_start))
+          expect lab.ann.delete(original).status() == 204
+        },
+      )
+
+      scenarios.set_peer("sql", :ok)
+      statuses.add(copied.status())
+      if copied.status() == 201 {
+        expect corrected(lab.ann, "{lab.baltic}/runs/{copied.text_at("id")}") == a_in_baltic
+      }
+    }
+
+    expect statuses == Set.of([201, 404])
+  })
+}
+
+test "a copy that races its project's first observations is corrected by them" {
+  (delay, late) = (40ms * each(0..4), each(0, 1))
+  with_lab(lab => {
+    empty = add_project(lab.ann)
+    scenarios.set_peer("sql", :slow(20ms))
+    (path, _) = tasks.all(
+      () => {
+        if late == 0 { wait(delay) }
+        lab.add_copy(lab.a, empty)
+      },
+      () => {
+        if late == 1 { wait(delay) }
+        observe(lab.ann, empty, one_higher)
+      },
+    )
+
+    expect corrected(lab.ann, path) == a_in_baltic
   })
 }
