@@ -2,15 +2,16 @@
 import keys { FakeKeys }
 import tasks
 import server/db
-import server/scenarios { TestClient, wait }
+import server/scenarios { TestClient, becomes_true, wait }
 import server/test_db
+import ./calendar { Month }
 import ./scenes {
   add_project, add_run, copy_run, join, one_season, set_role, set_seasons, twelve_seasons,
   with_server,
 }
 import ./seasonal_runs {
-  a_by_year, corrected, filled_rows, new_run, observe, observed, one_higher, run_a, series_in,
-  uncovered,
+  Monthly, a_by_year, corrected, filled_rows, new_run, observe, observed, one_higher, run_a,
+  series_in, uncovered,
 }
 
 with scenarios, Keys, KeyChecks = FakeKeys.with_keys([("DATABASE_URL", "".bytes)])
@@ -133,6 +134,47 @@ test "a copy keeps each saved value and date exactly, in order, and doesn't judg
       "2041-01-01,-9999,-10002",
       "2041-01-01,0.123456789,-2.876543211",
     ]
+  })
+}
+
+// Sent as a float, this has up to 18 digits, of which up to 12 are after the point.
+type Digits = Int where -999_999_999_999_999_999 <= it <= 999_999_999_999_999_999
+type Places = Int where 9 <= it <= 12
+type Drawn = List<(Month, Digits, Places)> where it.size <= 8
+
+// The first value keeps the series from being refused as empty or tiny.
+fn samples_of(drawn: Drawn) -> Monthly {
+  first: Monthly = [(1, 1)]
+  first + drawn.map(((month, digits, places)) => (Int(month), F64(digits) / F64(10.pow(places))))
+}
+
+// Returns what's shown of the run, apart from which one it is.
+fn Lab.answers(self, run: Str) -> List<Text> {
+  expect becomes_true(2m, () => @ann.get(run).text_at("status") != "pending")
+  shown = @ann.get(run)
+  ["status", "uncovered_months"].map(field => shown.json_at(field))
+    + ["corrected.csv", "mapping", "monthly.csv"].map(name => @ann.get("{run}/{name}").body)
+}
+
+test "a copy gives the same answers as a push of its original's upload" (
+  training: Drawn,
+  future: Drawn,
+  observations: Drawn,
+  has_two_seasons: Bool,
+) {
+  set_time_limit(2m)
+  with_lab(lab => {
+    twin = add_project(lab.ann)
+    for project in [lab.baltic, twin] {
+      observe(lab.ann, project, samples_of(observations))
+      if has_two_seasons {
+        _ = set_seasons(lab.ann, project, "[[1,2,3,4,5,6],[7,8,9,10,11,12]]")
+      }
+    }
+
+    upload = new_run("B", samples_of(training), samples_of(future))
+    copied = lab.add_copy(add_run(lab.ann, lab.alps, upload), lab.baltic)
+    expect lab.answers(copied) == lab.answers(add_run(lab.ann, twin, upload))
   })
 }
 

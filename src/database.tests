@@ -187,7 +187,7 @@ test "an upgrade corrects again each run of over 101 training values, and shows 
   })
 }
 
-test "saved series that would now be refused are still corrected" {
+test "saved series that would now be refused are still corrected, and can be copied" {
   with_server(() => {
     ann = join("ann")
     path = add_run(ann, add_project(ann), new_run("CESM2"))
@@ -205,5 +205,11 @@ test "saved series that would now be refused are still corrected" {
 
     expect becomes_corrected(ann, path)
     expect ann.get("{path}/corrected.csv").body.lines()[1] == "2050-01-01,-9999,-19998"
+
+    other = add_project(ann)
+    _ = scenes.observe(ann, other, [1, 2, 3])
+    copied = "{other}/runs/{scenes.copy_run(ann, path, other).text_at("id")}"
+    expect becomes_corrected(ann, copied)
+    expect ann.get("{copied}/corrected.csv").body.lines()[1] == "2050-01-01,-9999,-9998"
   })
 }

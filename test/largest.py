@@ -189,6 +189,24 @@ def check_largest_seasons():
             assert list(map(Fraction, report[month - 1])) == [month, *map(plain_mean, columns)], month
 
 
+def check_largest_copy():
+    source, project, twin = add_project(), add_project(), add_project()
+    observed = series(1981, rainfall(0.4, 8))
+    sent = run("M", *([random.uniform(-1e9, 1e9) for _ in range(MAX_VALUES)] for _ in range(2)))
+    original, pushed = (
+        call("POST", f"{each}/runs", {"runs": [sent]}, 201)["ids"][0] for each in (source, twin)
+    )
+    copied = call("POST", f"{project}/runs/copy", {"run": original}, 201)["id"]
+    call("DELETE", source, status=204)
+
+    for each in (project, twin):
+        call("PUT", f"{each}/observations/pr", observed, 204)
+        wait_for(lambda: count(each, "status = 'corrected'") == 1)
+    for result in ["corrected.csv", "mapping", "monthly.csv"]:
+        of_copy = call("GET", f"{project}/runs/{copied}/{result}")
+        assert of_copy == call("GET", f"{twin}/runs/{pushed}/{result}"), result
+
+
 def check_one_too_many():
     project = add_project()
     call("PUT", f"{project}/observations/pr", series(1981, [1] * (MAX_VALUES + 1)), 400)
@@ -202,6 +220,8 @@ def check_fullest_project():
         call("POST", f"{project}/runs", {"runs": runs}, 201)
     refusal = call("POST", f"{project}/runs", {"runs": [run("extra", [1], [1])]}, 409)
     assert refusal["code"] == "too_many_runs"
+    [extra] = call("POST", f"{add_project()}/runs", {"runs": [run("extra", [1], [1])]}, 201)["ids"]
+    assert call("POST", f"{project}/runs/copy", {"run": extra}, 409)["code"] == "too_many_runs"
     assert count(project, "true") == 10_000
 
     # Its seasons can be changed, and it can be deleted, while its runs are being corrected.
@@ -220,6 +240,7 @@ try:
     token = call("POST", "/join", {"name": "ann", "password": "ann's long password"})["token"]
     check_largest_batch()
     check_largest_seasons()
+    check_largest_copy()
     check_one_too_many()
     check_fullest_project()
 finally:
