@@ -137,46 +137,64 @@ pub KeyKeeper is verbs.Caller<Text> {
 }
 
 // ## Changes other than uploads
-// A `write` route admits its caller with no lock. These wait for the project's turn, and admit them
-// again in the transaction, which takes the lock. They reply with 204.
 
-type Save<T> = pure fn(T, edit Tx) fails error.Error allowing marks.InTx
-
-pub fn Member.change(self, request: http.Request, save: Save<Member>) -> http.Response {
-  in_turn(
-    @caller,
-    @project,
-    request,
-    (path, tx) => save(Member.admit(@caller, path, edit tx), edit tx),
-  )
+// A kind of caller that can be admitted in a change.
+pub trait Changer: verbs.Caller<Text> {
+  admit_in_change(caller: SignedIn<Text>, project_id: Str, edit tx: Tx) -> Self
+    fails error.Error allowing marks.InTx
 }
 
-pub fn Uploader.change(self, request: http.Request, save: Save<Uploader>) -> http.Response {
-  in_turn(
-    @caller,
-    @project,
-    request,
-    (path, tx) => save(Uploader.admit(@caller, path, edit tx), edit tx),
-  )
+pub Member is Changer {
+  fn admit_in_change(caller: SignedIn<Text>, project_id: Str, edit tx: Tx) -> Member {
+    Member.admit(caller, InProject { project: project_id }, edit tx)
+  }
 }
 
-pub fn KeyKeeper.change(self, request: http.Request, save: Save<KeyKeeper>) -> http.Response {
-  in_turn(
-    @caller,
-    @project,
-    request,
-    (path, tx) => save(KeyKeeper.admit(@caller, path, edit tx), edit tx),
-  )
+pub Uploader is Changer {
+  fn admit_in_change(caller: SignedIn<Text>, project_id: Str, edit tx: Tx) -> Uploader {
+    Uploader.admit(caller, InProject { project: project_id }, edit tx)
+  }
 }
 
-fn in_turn(
-  caller: SignedIn<Text>,
-  project: owned.Tenant,
+pub KeyKeeper is Changer {
+  fn admit_in_change(caller: SignedIn<Text>, project_id: Str, edit tx: Tx) -> KeyKeeper {
+    KeyKeeper.admit(caller, InProject { project: project_id }, edit tx)
+  }
+}
+
+// Someone who may queue to change the project as a C. Until it's their turn, they reach no rows.
+pub check Queuing<C> { caller: SignedIn<Text>, project_id: Text }
+
+pub Queuing<C: Changer> is verbs.Caller<Text> {
+  checks = C.checks
+
+  // This is one statement, as an upload's is, so it keeps up with sign-in. `admit` could only ask
+  // in a transaction, and a burst that waited for those would fill the slots that other projects
+  // need.
+  fn enter(by: SignedIn<Text>, request: http.Request) {
+    (_, membership) = Seats.admit(by.owner(), project_in(request))
+    if C.checks.has(membership.role.name) { fail error.forbidden() }
+  }
+
+  fn admit(take by: SignedIn<Text>, given: InProject, edit _tx: verbs.NoDatabase) -> Queuing<C> {
+    Queuing { caller: by, project_id: given.project }
+  }
+}
+
+// `enter` is given no inputs. The path has already been decoded.
+fn project_in(request: http.Request) -> Text {
+  request.path.split('/').get(2) else panic("the path begins with /projects/:project")
+}
+
+// Waits for the project's turn, and admits the caller in the transaction, which takes the lock. It
+// replies with 204.
+pub fn Queuing.change<C: Changer>(
+  self,
   request: http.Request,
-  save: Save<InProject>,
+  save: pure fn(C, edit Tx) fails error.Error allowing marks.InTx,
 ) -> http.Response {
-  turns.change(project, () => idempotency_sql.write(request, caller, tx => {
-    save(InProject { project: project.id }, edit tx)
+  turns.change(@project_id, () => idempotency_sql.write(request, @caller, tx => {
+    save(C.admit_in_change(@caller, @project_id, edit tx), edit tx)
     http.empty(204)
   }))
 }

@@ -56,6 +56,25 @@ test "each route keeps projects apart" {
   ])
 }
 
+test "a change refuses its sender before its inputs, however the project's id is spelled" {
+  colon = each(":", "%3A")
+  with_server(() => {
+    (ann, bo, cy) = (join("ann"), join("bo"), join("cy"))
+    project = scenes.add_project(ann).replace(":", colon)
+    _ = scenes.observe(ann, project, [1])
+    expect scenes.set_role(ann, project, "bo", "viewer").status() == 204
+    for (client, bad, good) in [(cy, 404, 404), (bo, 403, 403), (ann, 400, 204)] {
+      expect scenes.set_seasons(client, project, "[]").status() == bad
+      expect scenes.set_seasons(client, project, scenes.twelve_seasons).status() == good
+    }
+
+    expect bo.delete("{project}/runs/x").status() == 403
+    expect bo.delete("{project}/keys/x").status() == 403
+    expect scenes.set_seasons(ann, project.replace(colon, "%253A"), "[]").status() == 404
+    expect scenes.set_seasons(ann, "{project}%2Fx", scenes.one_season).status() == 400
+  })
+}
+
 // ## Access that ends while an upload is under way
 
 type Upload = observations | runs

@@ -6,7 +6,7 @@ import server/http { Request, Response }
 import server/members_sql
 import server/owned
 import server/verbs { Verbs }
-import ./access { Collaborator, Member, Role }
+import ./access { Collaborator, Member, Queuing, Role }
 import ./turns
 
 pub fn add_routes(edit router: http.Router<Text>) {
@@ -27,12 +27,12 @@ fn list_collaborators(
 
 data Grant is Json { name: Text, role: Role }
 
-fn set_role(caller: Member, request: Request, grant: Grant) -> Response {
+fn set_role(caller: Queuing<Member>, request: Request, grant: Grant) -> Response {
   // The library finds an account outside any transaction.
   account = error.found(members_sql.by_name(grant.name))
   caller.change(request, (member, tx) => member.set_role(edit tx, account.id, grant.role))
 }
 
-fn remove_collaborator(caller: Member, request: Request, id: Str) -> Response {
+fn remove_collaborator(caller: Queuing<Member>, request: Request, id: Str) -> Response {
   caller.change(request, (member, tx) => member.remove(edit tx, id))
 }

@@ -8,7 +8,7 @@ import server/http { Later, Request, Response, SignedIn }
 import server/owned
 import server/row
 import server/verbs { Verbs }
-import ./access { Member, Uploader }
+import ./access { Member, Queuing, Uploader }
 import ./corrections
 import ./projects
 import ./seasons { Seasons }
@@ -76,7 +76,7 @@ fn replace_observations(uploader: Uploader, edit tx: Tx, variable: Variable, obs
 data Choice is Json { seasons: Seasons }
 
 fn choose_seasons(
-  caller: Uploader,
+  caller: Queuing<Uploader>,
   request: Request,
   variable: Variable,
   choice: Choice,

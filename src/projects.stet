@@ -8,7 +8,7 @@ import server/owned
 import server/row
 import server/row_ids { Id }
 import server/verbs { Verbs }
-import ./access { Member, Projects, Uploader }
+import ./access { Member, Projects, Queuing, Uploader }
 import ./calendar { Years }
 
 pub fn add_routes(edit router: http.Router<Text>) {
@@ -52,7 +52,7 @@ fn show_project(member: Member, edit tx: Tx) -> Project {
   row.required(tx.one<Project>("select * from {member.readable_project()}"))
 }
 
-fn delete_project(caller: Member, request: http.Request) -> http.Response {
+fn delete_project(caller: Queuing<Member>, request: http.Request) -> http.Response {
   caller.change(request, (member, tx) => member.delete_project(edit tx))
 }
 

@@ -7,7 +7,7 @@ import server/db { Tx }
 import server/http { Later, Request, Response, SignedIn }
 import server/row
 import server/verbs { Verbs }
-import ./access { Member, Runs, Uploader }
+import ./access { Member, Queuing, Runs, Uploader }
 import ./calendar { Day, Month, Years }
 import ./corrections { Status }
 import ./mapping { Samples }
@@ -194,7 +194,7 @@ fn show_run(member: Member, edit tx: Tx, id: Uuid) -> Run {
   shown[0]
 }
 
-fn delete_run(caller: Uploader, request: Request, id: Uuid) -> Response {
+fn delete_run(caller: Queuing<Uploader>, request: Request, id: Uuid) -> Response {
   caller.change(request, (uploader, tx) => {
     tx.must_change("delete from {uploader.runs()} where id = {id}")
   })

@@ -48,11 +48,8 @@ fn room_for_bodies() -> Size {
 }
 
 // Its other changes share a second, so that removing a member needn't wait for every upload.
-pub fn change(
-  project: owned.Tenant,
-  save: fn() -> http.Response fails error.Error,
-) -> http.Response {
-  wait_in("changes to {project.id}", save)
+pub fn change(project_id: Str, save: fn() -> http.Response fails error.Error) -> http.Response {
+  wait_in("changes to {project_id}", save)
 }
 
 // For a write that takes no project's lock, but may wait for another by the same person.

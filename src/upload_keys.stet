@@ -11,7 +11,7 @@ import server/members
 import server/members_sql
 import server/owned
 import server/verbs { Verbs }
-import ./access { KeyKeeper }
+import ./access { KeyKeeper, Queuing }
 import ./database { accounts }
 import ./turns
 
@@ -44,6 +44,6 @@ fn list_keys(keeper: KeyKeeper, paging: owned.Wanted<100>) -> Page<Key> {
   api_keys_sql.list(keeper.project, paging.page(), members_sql.account_of)
 }
 
-fn revoke_key(caller: KeyKeeper, request: Request, id: Str) -> Response {
+fn revoke_key(caller: Queuing<KeyKeeper>, request: Request, id: Str) -> Response {
   caller.change(request, (keeper, tx) => api_keys_sql.revoke(edit tx, keeper.project, id))
 }

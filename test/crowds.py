@@ -5,6 +5,7 @@ import json
 import os
 import resource
 import selectors
+import socket
 import subprocess
 import time
 import urllib.parse
@@ -14,30 +15,39 @@ MEMORY = "1G"
 CROWD = 3_500
 MOST_UNANSWERED = 1_536  # twice a full queue
 PASSWORD = "a long password"
-ADDRESS = urllib.parse.urlparse(os.environ["URL"]).netloc
+SERVER = urllib.parse.urlparse(os.environ["URL"])
 
 
 def encoded(body):
     return json.dumps(body, separators=(",", ":")).encode()
 
 
-def send(token, method, path, body=None):
-    connection = http.client.HTTPConnection(ADDRESS, timeout=60)
-    headers = {"content-type": "application/json"}
+def connect():
+    return socket.create_connection((SERVER.hostname, SERVER.port), timeout=60)
+
+
+def request(token, method, path, body=b""):
+    lines = [f"{method} {path} HTTP/1.1", f"host: {SERVER.netloc}"]
+    lines += ["content-type: application/json", f"content-length: {len(body)}"]
     if token:
-        headers["authorization"] = f"Bearer {token}"
-    connection.request(method, path, body, headers)
+        lines.append(f"authorization: Bearer {token}")
+    return "\r\n".join([*lines, "", ""]).encode() + body
+
+
+def send(token, method, path, body=b""):
+    connection = connect()
+    connection.sendall(request(token, method, path, body))
     return connection
 
 
 def reply_to(connection):
-    reply = connection.getresponse()
-    text = reply.read()
-    connection.close()
+    with connection, http.client.HTTPResponse(connection) as reply:
+        reply.begin()
+        text = reply.read()
     return reply.status, json.loads(text) if text else {}
 
 
-def call(token, method, path, body=None):
+def call(token, method, path, body=b""):
     status, reply = reply_to(send(token, method, path, body))
     assert status < 300, (method, path, status, reply)
     return reply
@@ -93,9 +103,8 @@ def hold_runs(project):
     return psql
 
 
-def send_crowd(tokens, write, size):
-    """Keeps pace with the server's refusals. A faster burst can fill its slots before the senders
-    have been looked up, and the rest then get a plain 503 that's nothing to do with the queue."""
+def send_paced(tokens, write, size):
+    """Keeps pace with the server's refusals, so that each of them has to come from the queue."""
     crowd = []
     with selectors.DefaultSelector() as unanswered:
         for n in range(size):
@@ -105,11 +114,28 @@ def send_crowd(tokens, write, size):
                 for key, _ in answered:
                     unanswered.unregister(key.fileobj)
             crowd.append(send(tokens[n % len(tokens)], *write))
-            unanswered.register(crowd[-1].sock, selectors.EVENT_READ)
+            unanswered.register(crowd[-1], selectors.EVENT_READ)
     return crowd
 
 
-def check_crowd(owners, kind, size):
+def send_burst(tokens, write, size, bystanders):
+    """Connects first, and then sends all at once, with one of `bystanders` after every 25 writes.
+    Those are requests and the statuses that they have to get."""
+    crowd = [(connect(), request(tokens[n % len(tokens)], *write)) for n in range(size)]
+    others = [(connect(), *bystanders[n % len(bystanders)]) for n in range(size // 25)]
+    for n, (connection, sent) in enumerate(crowd):
+        connection.sendall(sent)
+        if n % 25 == 24:
+            other, others_request, _ = others[n // 25]
+            other.sendall(others_request)
+
+    for connection, sent, status in others:
+        reply = reply_to(connection)
+        assert reply[0] == status, ("another project wasn't served", sent.splitlines()[0], reply)
+    return [connection for connection, _ in crowd]
+
+
+def check_crowd(owners, kind, size, is_paced):
     (busy, writes), (other, others_writes) = add_project(owners), add_project({"ann": owners["ann"]})
     write, repeat_status = writes[kind]
     tokens = list(owners.values())
@@ -118,15 +144,26 @@ def check_crowd(owners, kind, size):
         slow = send(tokens[0], "PUT", f"{busy}/observations/pr", encoded(series(1990)))
         time.sleep(0.5)
         began = time.monotonic()
-        crowd = send_crowd(tokens, write, size)
-        time.sleep(1)
+        if is_paced:
+            crowd = send_paced(tokens, write, size)
+            time.sleep(1)
+        else:
+            crowd = send_burst(tokens, write, size, [
+                (request(owners["ann"], "GET", f"{other}/runs"), 200),
+                (request(owners["ann"], *others_writes["observe"][0]), 204),
+                (request(owners["ann"], *others_writes["choose_seasons"][0]), 204),
+            ])
         call(owners["ann"], "GET", f"{other}/runs")
         call(owners["ann"], *others_writes[kind][0])
         assert time.monotonic() - began < 24, f"{kind} held up another project until it gave up"
 
     assert reply_to(slow)[0] == 204
+    # A burst can fill the server before its senders have been looked up. That 503 has no code.
+    refusals = {(503, "project_busy")} if is_paced else {(503, "project_busy"), (503, None)}
     replies = [reply_to(connection) for connection in crowd]
-    first, *repeats = sorted(status for status, reply in replies if reply.get("code") != "project_busy")
+    first, *repeats = sorted(
+        status for status, reply in replies if (status, reply.get("code")) not in refusals
+    )
     assert first < 300 and set(repeats) == {repeat_status}, (kind, first, set(repeats))
     assert len(repeats) >= size // 10, f"too few of {kind} were served"
 
@@ -152,7 +189,11 @@ try:
     }
     del owners["cy"]
     for kind in add_project(owners)[1]:
-        check_crowd(owners, kind, 40 if kind == "large_push" else CROWD)
+        if kind == "large_push":
+            check_crowd(owners, kind, 40, is_paced=True)  # That's too few for the pace to matter.
+        else:
+            check_crowd(owners, kind, CROWD, is_paced=True)
+            check_crowd(owners, kind, CROWD, is_paced=False)
 finally:
     server.terminate()
     server.wait()
