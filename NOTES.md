@@ -67,8 +67,10 @@
 - A write gets that 503 at once if its project's queue is full, so that other projects have room. In
   each copy, a project's uploads may hold an eighth of the memory limit in bodies. They, and its other
   changes, may each hold a quarter of the slots for long requests, which is 768 with 1 GB of memory.
-  If thousands come faster than their senders can be looked up, some get a 503 that has no code.
-  Other projects' reads and writes are still served meanwhile.
+  An upload that there's no room for isn't parsed, so it gets the 503 even if it's malformed.
+- If thousands of writes come faster than their senders can be looked up, some may get a 503 that has
+  no code. Other projects are still served, until the copy has about 5,000 requests open for each GB
+  of its memory limit. Past that it may refuse anyone's, before it knows whose they are.
 - An upload has at most 32 MiB and 1,000 runs, and a series has 1 to 200,000 values.
 - A project has at most 10,000 runs and 1,000 observed variables. Someone who is in 100 projects
   that they created can't create another.

@@ -116,11 +116,17 @@ pub fn upload<T: http.Input + Copy + Owned>(
 ) -> http.Response {
   (project, membership) = api_keys_sql.tenant<Membership>(caller, project_id, upload_scope)
   membership.check_may_upload()
-  uploaded = request.compute(() => body.read())
-  turns.upload(project, body_size, () => idempotency_sql.write(request, caller, tx => {
-    tx.lock(project)
-    save(Uploader { caller, project }, edit tx, uploaded)
-  }))
+  turns.upload(
+    project,
+    body_size,
+    () => request.compute(() => body.read()),
+    uploaded => {
+      idempotency_sql.write(request, caller, tx => {
+        tx.lock(project)
+        save(Uploader { caller, project }, edit tx, uploaded)
+      })
+    },
+  )
 }
 
 // An owner of the project, who may manage its upload keys.

@@ -31,13 +31,16 @@ fn wait_in(queue: Str, write: fn() -> http.Response fails error.Error) -> http.R
 }
 
 // A project's uploads share a queue, whichever keys they came with.
-pub fn upload(
+// Parsing a body takes several times its size, so that's only done once there's room for it.
+pub fn upload<T: Owned>(
   project: owned.Tenant,
   body_size: Size,
-  save: fn() -> http.Response fails error.Error,
+  parse: fn() -> T fails error.Error,
+  save: fn(T) -> http.Response fails error.Error,
 ) -> http.Response {
   slots.run_when_free_by_size("bodies for {project.id}", body_size, room_for_bodies(), 0s, () => {
-    wait_in("uploads to {project.id}", save)
+    uploaded = parse()
+    wait_in("uploads to {project.id}", () => save(uploaded))
   }) else fail busy()
 }
 
