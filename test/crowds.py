@@ -65,24 +65,28 @@ def batch(model, size=1):
     }]})
 
 
-def add_project(owners):
-    """Returns its path, and each kind of write to it, with the status that a repeat of that gets."""
-    def post(path, body):
-        return call(owners["ann"], "POST", path, encoded(body))
-
-    years = {"first": 1981, "last": 2010}
-    path = "/projects/" + post("/projects", {"name": "Alps", "training_years": years})["id"]
+def add_empty_project(owners):
+    project = {"name": "Alps", "training_years": {"first": 1981, "last": 2010}}
+    path = "/projects/" + call(owners["ann"], "POST", "/projects", encoded(project))["id"]
     for name in ["cy", *owners]:
-        post(f"{path}/members", {"name": name, "role": "owner"})
+        call(owners["ann"], "POST", f"{path}/members", encoded({"name": name, "role": "owner"}))
+    return path
+
+
+def add_project(owners, original):
+    """Returns its path, and each kind of write to it, with the status that a repeat of that gets."""
+    path = add_empty_project(owners)
     members = call(owners["ann"], "GET", f"{path}/members")["items"]
     cy = next(member["id"] for member in members if member["name"] == "cy")
     run = call(owners["ann"], "POST", f"{path}/runs", batch("bulk"))["ids"][0]
     call(owners["ann"], "PUT", f"{path}/observations/pr", encoded(series(1990)))
     seasons = encoded({"seasons": [[month] for month in range(1, 13)]})
-    key = post(f"{path}/keys", {"label": "script", "password": PASSWORD})["id"]
+    new_key = encoded({"label": "script", "password": PASSWORD})
+    key = call(owners["ann"], "POST", f"{path}/keys", new_key)["id"]
     return path, {
         "observe": (("PUT", f"{path}/observations/tas", encoded(series(1990))), 204),
         "push": (("POST", f"{path}/runs", batch("new")), 409),
+        "copy_run": (("POST", f"{path}/runs/copy", encoded({"run": original})), 409),
         "choose_seasons": (("PUT", f"{path}/observations/pr/seasons", seasons), 204),
         "delete_run": (("DELETE", f"{path}/runs/{run}"), 404),
         "set_role": (("POST", f"{path}/members", encoded({"name": "cy", "role": "viewer"})), 204),
@@ -135,8 +139,9 @@ def send_burst(tokens, write, size, bystanders):
     return [connection for connection, _ in crowd]
 
 
-def check_crowd(owners, kind, size, is_paced):
-    (busy, writes), (other, others_writes) = add_project(owners), add_project({"ann": owners["ann"]})
+def check_crowd(owners, original, kind, size, is_paced):
+    busy, writes = add_project(owners, original)
+    other, others_writes = add_project({"ann": owners["ann"]}, original)
     write, repeat_status = writes[kind]
     tokens = list(owners.values())
 
@@ -188,12 +193,14 @@ try:
         for name in ["ann", "cy"] + [f"owner{n}" for n in range(90)]
     }
     del owners["cy"]
-    for kind in add_project(owners)[1]:
+    source = add_empty_project(owners)
+    [original] = call(owners["ann"], "POST", f"{source}/runs", batch("original"))["ids"]
+    for kind in add_project(owners, original)[1]:
         if kind == "large_push":
-            check_crowd(owners, kind, 40, is_paced=True)  # That's too few for the pace to matter.
+            check_crowd(owners, original, kind, 40, is_paced=True)  # too few to be slowed
         else:
-            check_crowd(owners, kind, CROWD, is_paced=True)
-            check_crowd(owners, kind, CROWD, is_paced=False)
+            check_crowd(owners, original, kind, CROWD, is_paced=True)
+            check_crowd(owners, original, kind, CROWD, is_paced=False)
 finally:
     server.terminate()
     server.wait()
