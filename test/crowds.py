@@ -151,7 +151,8 @@ def check_crowd(owners, original, kind, size, is_paced):
         began = time.monotonic()
         if is_paced:
             crowd = send_paced(tokens, write, size)
-            time.sleep(1)
+            if size <= MOST_UNANSWERED:
+                time.sleep(1)  # A larger crowd has been refused by now, so its queue is full.
         else:
             crowd = send_burst(tokens, write, size, [
                 (request(owners["ann"], "GET", f"{other}/runs"), 200),
@@ -183,24 +184,26 @@ def wait_until_up():
 
 LARGE_BATCH = batch("large", 200_000)  # 10 MB
 
-_, most_files = resource.getrlimit(resource.RLIMIT_NOFILE)
-resource.setrlimit(resource.RLIMIT_NOFILE, (most_files, most_files))
-server = subprocess.Popen([os.environ["PROGRAM"]], env={**os.environ, "STET_MEMORY": MEMORY})
-try:
-    wait_until_up()
-    owners = {
-        name: call(None, "POST", "/join", encoded({"name": name, "password": PASSWORD}))["token"]
-        for name in ["ann", "cy"] + [f"owner{n}" for n in range(90)]
-    }
-    del owners["cy"]
-    source = add_empty_project(owners)
-    [original] = call(owners["ann"], "POST", f"{source}/runs", batch("original"))["ids"]
-    for kind in add_project(owners, original)[1]:
-        if kind == "large_push":
-            check_crowd(owners, original, kind, 40, is_paced=True)  # too few to be slowed
-        else:
-            check_crowd(owners, original, kind, CROWD, is_paced=True)
-            check_crowd(owners, original, kind, CROWD, is_paced=False)
-finally:
-    server.terminate()
-    server.wait()
+
+def check_each_kind(is_paced):
+    _, most_files = resource.getrlimit(resource.RLIMIT_NOFILE)
+    resource.setrlimit(resource.RLIMIT_NOFILE, (most_files, most_files))
+    server = subprocess.Popen([os.environ["PROGRAM"]], env={**os.environ, "STET_MEMORY": MEMORY})
+    try:
+        wait_until_up()
+        owners = {
+            name: call(None, "POST", "/join", encoded({"name": name, "password": PASSWORD}))["token"]
+            for name in ["ann", "cy"] + [f"owner{n}" for n in range(90)]
+        }
+        del owners["cy"]
+        source = add_empty_project(owners)
+        [original] = call(owners["ann"], "POST", f"{source}/runs", batch("original"))["ids"]
+        for kind in add_project(owners, original)[1]:
+            check_crowd(owners, original, kind, 40 if kind == "large_push" else CROWD, is_paced)
+    finally:
+        server.terminate()
+        server.wait()
+
+
+if __name__ == "__main__":
+    check_each_kind(is_paced=True)  # bursts.py has the other half.

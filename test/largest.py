@@ -189,24 +189,6 @@ def check_largest_seasons():
             assert list(map(Fraction, report[month - 1])) == [month, *map(plain_mean, columns)], month
 
 
-def check_largest_copy():
-    source, project, twin = add_project(), add_project(), add_project()
-    observed = series(1981, rainfall(0.4, 8))
-    sent = run("M", *([random.uniform(-1e9, 1e9) for _ in range(MAX_VALUES)] for _ in range(2)))
-    original, pushed = (
-        call("POST", f"{each}/runs", {"runs": [sent]}, 201)["ids"][0] for each in (source, twin)
-    )
-    copied = call("POST", f"{project}/runs/copy", {"run": original}, 201)["id"]
-    call("DELETE", source, status=204)
-
-    for each in (project, twin):
-        call("PUT", f"{each}/observations/pr", observed, 204)
-        wait_for(lambda: count(each, "status = 'corrected'") == 1)
-    for result in ["corrected.csv", "mapping", "monthly.csv"]:
-        of_copy = call("GET", f"{project}/runs/{copied}/{result}")
-        assert of_copy == call("GET", f"{twin}/runs/{pushed}/{result}"), result
-
-
 def check_one_too_many():
     project = add_project()
     call("PUT", f"{project}/observations/pr", series(1981, [1] * (MAX_VALUES + 1)), 400)
@@ -233,16 +215,19 @@ def check_fullest_project():
     call("DELETE", project, status=204)
 
 
-random.seed(1)
-server = subprocess.Popen([os.environ["PROGRAM"]])
-try:
-    wait_for(is_up)
-    token = call("POST", "/join", {"name": "ann", "password": "ann's long password"})["token"]
-    check_largest_batch()
-    check_largest_seasons()
-    check_largest_copy()
-    check_one_too_many()
-    check_fullest_project()
-finally:
-    server.terminate()
-    server.wait()
+def run_checks(*checks):
+    global token
+    random.seed(1)
+    server = subprocess.Popen([os.environ["PROGRAM"]])
+    try:
+        wait_for(is_up)
+        token = call("POST", "/join", {"name": "ann", "password": "ann's long password"})["token"]
+        for check in checks:
+            check()
+    finally:
+        server.terminate()
+        server.wait()
+
+
+if __name__ == "__main__":
+    run_checks(check_largest_batch, check_largest_seasons, check_one_too_many, check_fullest_project)
