@@ -301,6 +301,12 @@ pub fn runs_of(caller: SignedIn<Text>) -> sql.Rows<Runs> {
 
 // The runs that they may copy. A key only reaches its own project, whichever its creator is in.
 pub fn Uploader.originals(self) -> sql.Rows<Runs> {
+  claim before runs_of(asked) {
+    asked.id == @caller.id and api_keys_sql.caller_key_id(asked) is none
+  }
+
+  claim before Uploader.runs(own) { own.project.id == @project.id }
+
   if api_keys_sql.caller_key_id(@caller) is none { runs_of(@caller) } else { @runs().read_only() }
 }
 

@@ -120,9 +120,12 @@ fn copy_run(
   })
 }
 
-// One statement reads the whole original, so it needs no lock, and a busy project can't delay it.
 fn register_copy(uploader: Uploader, edit tx: Tx, original_id: Uuid) -> Copied {
-  original = error.found(tx.find<Original>(uploader.originals(), original_id)).contents
+  claim before insert_run(_, _, saved) {
+    any find_original(_, _, id) returned found { id == original_id and found == saved }
+  }
+
+  original = find_original(uploader, edit tx, original_id)
   training_years = projects.training_years(uploader, edit tx)
   series.check_within(original.training_dates, training_years, "training.dates")
   check_room(uploader, edit tx, 1)
@@ -130,6 +133,11 @@ fn register_copy(uploader: Uploader, edit tx: Tx, original_id: Uuid) -> Copied {
   id = insert_run(uploader, edit tx, original)
     else fail error.conflict("this run is already registered", code: "duplicate_run")
   Copied { id }
+}
+
+// One statement reads the whole original, so it needs no lock, and a busy project can't delay it.
+fn find_original(uploader: Uploader, edit tx: Tx, id: Uuid) -> Contents {
+  error.found(tx.find<Original>(uploader.originals(), id)).contents
 }
 
 fn check_room(uploader: Uploader, edit tx: Tx, more_runs: Size) {
