@@ -201,6 +201,24 @@ test "a copy is refused for a bad id, a missing run, a duplicate or other traini
   })
 }
 
+test "a run that differs from the project's in any one way isn't a duplicate" {
+  with_lab(lab => {
+    _ = add_run(lab.ann, lab.baltic, run_a("B"))
+    for (usual, other) in [
+      (`"B"`, `"C"`),
+      ("ssp245", "ssp585"),
+      ("tas", "pr"),
+      (`"period"`, `"realization":"r2","period"`),
+      ("2041", "2042"),
+      ("2070", "2069"),
+    ] {
+      original = add_run(lab.ann, lab.alps, run_a("B").replace(usual, other))
+      _ = lab.add_copy(original, lab.baltic)
+      lab.expect_refused(original, lab.baltic, 409, "duplicate_run")
+    }
+  })
+}
+
 // Gives the project this many runs, of a variable that has no observations.
 fn fill(project: Str, runs: Int) {
   with db.Pool = db.new_pool(), db.Db = test_db.of_scene() {

@@ -10,7 +10,6 @@ import server/verbs { Verbs }
 import ./access { Member, Queuing, Runs, Uploader }
 import ./calendar { Day, Month, Years }
 import ./corrections { Status }
-import ./mapping { Samples }
 import ./projects
 import ./series { Series, Variable }
 import ./turns
@@ -36,33 +35,6 @@ data NewRun is Json {
   period: Years,
   training: Series,
   future: Series,
-}
-
-// What's saved of a run's upload. Its values have been judged and rounded.
-data Contents is Row {
-  model: Text,
-  scenario: Text,
-  variable: Text,
-  realization: Text,
-  period: Years,
-  training_dates: List<Day>,
-  training_amounts: Samples,
-  future_dates: List<Day>,
-  future_amounts: Samples,
-}
-
-fn NewRun.contents(self) -> Contents {
-  Contents {
-    model: @model,
-    scenario: @scenario,
-    variable: @variable,
-    realization: @realization,
-    period: @period,
-    training_dates: @training.dates,
-    training_amounts: @training.amounts(),
-    future_dates: @future.dates,
-    future_amounts: @future.amounts(),
-  }
 }
 
 type NewRuns = List<NewRun> where 1 <= it.size <= 1_000
@@ -95,7 +67,7 @@ fn register(uploader: Uploader, edit tx: Tx, batch: Batch) -> Pushed {
 
   var ids = List<Uuid>()
   for at, new in batch.runs {
-    id = insert_run(uploader, edit tx, new.contents())
+    id = insert_run(uploader, edit tx, new)
       else fail error.conflict("runs[{at}] is already registered", code: "duplicate_run")
     ids.push(id)
   }
@@ -105,7 +77,16 @@ fn register(uploader: Uploader, edit tx: Tx, batch: Batch) -> Pushed {
 
 data CopyOf is Json { run: Uuid }
 data Copied is Json { id: Uuid }
-data Original is Row { id: Uuid, contents: Contents }
+
+data Original is Row {
+  id: Uuid,
+  model: Text,
+  scenario: Text,
+  variable: Text,
+  realization: Text,
+  period: Years,
+  training_dates: List<Day>,
+}
 
 fn copy_run(
   caller: SignedIn<Text>,
@@ -120,24 +101,38 @@ fn copy_run(
   })
 }
 
+// The original isn't locked, so its project can't delay this. A run's upload never changes, so the
+// most that can happen between the two reads of it is that it's no longer found.
 fn register_copy(uploader: Uploader, edit tx: Tx, original_id: Uuid) -> Copied {
-  claim before insert_run(_, _, saved) {
-    any find_original(_, _, id) returned found { id == original_id and found == saved }
-  }
-
-  original = find_original(uploader, edit tx, original_id)
+  original = error.found(tx.find<Original>(uploader.originals(), original_id))
   training_years = projects.training_years(uploader, edit tx)
   series.check_within(original.training_dates, training_years, "training.dates")
   check_room(uploader, edit tx, 1)
+  if is_registered(uploader, edit tx, original) {
+    fail error.conflict("this run is already registered", code: "duplicate_run")
+  }
 
-  id = insert_run(uploader, edit tx, original)
-    else fail error.conflict("this run is already registered", code: "duplicate_run")
-  Copied { id }
+  // The values stay in the database. Loading them would cost a tiny request up to 100 MB.
+  status = corrections.first_status(uploader, edit tx, original.variable)
+  id = tx.execute_one<Uuid>("""
+    insert into {uploader.runs()} (
+      model, scenario, variable, realization, first_year, last_year, status,
+      training_dates, training_amounts, future_dates, future_amounts)
+    select model, scenario, variable, realization, first_year, last_year, {status},
+      training_dates, training_amounts, future_dates, future_amounts
+    from {uploader.originals()} original where original.id = {original.id}
+    returning id
+    """)
+  Copied { id: error.found(id) }
 }
 
-// One statement reads the whole original, so it needs no lock, and a busy project can't delay it.
-fn find_original(uploader: Uploader, edit tx: Tx, id: Uuid) -> Contents {
-  error.found(tx.find<Original>(uploader.originals(), id)).contents
+fn is_registered(uploader: Uploader, edit tx: Tx, run: Original) -> Bool {
+  tx.one<Uuid>("""
+    select id from {uploader.runs()}
+    where variable = {run.variable} and model = {run.model} and scenario = {run.scenario}
+      and realization = {run.realization}
+      and first_year = {run.period.first} and last_year = {run.period.last}
+    """) is not none
 }
 
 fn check_room(uploader: Uploader, edit tx: Tx, more_runs: Size) {
@@ -146,7 +141,7 @@ fn check_room(uploader: Uploader, edit tx: Tx, more_runs: Size) {
 }
 
 // Returns none if the project already has this run.
-fn insert_run(uploader: Uploader, edit tx: Tx, new: Contents) -> Uuid? {
+fn insert_run(uploader: Uploader, edit tx: Tx, new: NewRun) -> Uuid? {
   status = corrections.first_status(uploader, edit tx, new.variable)
   tx.execute_one<Uuid>("""
     insert into {uploader.runs()} (
@@ -155,8 +150,8 @@ fn insert_run(uploader: Uploader, edit tx: Tx, new: Contents) -> Uuid? {
     values (
       {new.model}, {new.scenario}, {new.variable}, {new.realization},
       {new.period.first}, {new.period.last}, {status},
-      {new.training_dates}::text[], {new.training_amounts}::numeric[],
-      {new.future_dates}::text[], {new.future_amounts}::numeric[])
+      {new.training.dates}::text[], {new.training.amounts()}::numeric[],
+      {new.future.dates}::text[], {new.future.amounts()}::numeric[])
     on conflict (project, variable, model, scenario, realization, first_year, last_year) do nothing
     returning id
     """)

@@ -1,7 +1,9 @@
 #!/usr/bin/env python3
 """Copies the largest run on the built server, and compares the copy with a push of its upload."""
+import os
 import random
 import sys
+from concurrent.futures import ThreadPoolExecutor
 
 sys.dont_write_bytecode = True
 from largest import MAX_VALUES, add_project, call, count, rainfall, run, run_checks, series, wait_for
@@ -15,6 +17,11 @@ def check_largest_copy():
         call("POST", f"{each}/runs", {"runs": [sent]}, 201)["ids"][0] for each in (source, twin)
     )
     copied = call("POST", f"{project}/runs/copy", {"run": original}, 201)["id"]
+
+    # Each of these is a tiny request, and together they're more than the server's memory holds.
+    others = [add_project() for _ in range(40)]
+    with ThreadPoolExecutor(len(others)) as pool:
+        list(pool.map(lambda other: call("POST", f"{other}/runs/copy", {"run": original}, 201), others))
     call("DELETE", source, status=204)
 
     for each in (project, twin):
@@ -25,4 +32,5 @@ def check_largest_copy():
         assert of_copy == call("GET", f"{twin}/runs/{pushed}/{result}"), result
 
 
+os.environ["STET_MEMORY"] = "1G"
 run_checks(check_largest_copy)
