@@ -57,8 +57,9 @@
 - Pushing a run whose model, scenario, variable, realization and period are already registered gets
   409. To replace it, delete it first.
 - A run can only be copied by someone who's in its project, in any role (rule 4). Anyone else gets
-  the same 404 as for an id that names no run. The original and that membership are read together,
-  once it's the copy's turn to be saved, and a copy that has read them goes ahead.
+  the same 404 as for an id that names no run. So does a copy whose original is deleted, or whose
+  sender is removed from its project, while it waits for its turn.
+- A copy that's repeated under its idempotency key gets its first reply, even if the original has gone.
 - A copy is an upload to the project that it's sent to. It never waits for the original's project.
 - A key stops working when its creator leaves the project, and is refused while they're a viewer.
 - If its sender's role changes while an upload is waiting to be saved, it gets 404.

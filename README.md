@@ -113,6 +113,23 @@ cell with no values or no mapping is empty.
 30-year temperature study, a warming of 4 degrees became 5.3 with twelve seasons. The report shows
 this: compare `future_raw` less `training_raw` with `future_corrected` less `training_corrected`.
 
+## Copying a run
+
+To compare two sets of observations or seasons, copy a run into a second project:
+
+```sh
+api $other_project/runs/copy -H "$ann" -d "{\"run\": \"$run\"}"
+```
+
+The reply is 201 with the copy's `id`. The copy has the original's model, scenario, variable,
+realization, period and saved series, and is corrected by its own project's observations and seasons.
+Nothing ties the two together afterwards.
+
+You have to be an editor or an owner of the project that gets the copy, and in the original's with
+any role. Otherwise the run gets 404, as one that doesn't exist does. An upload key finds only its own
+project's runs, so copying takes a session. After that a push's refusals apply, in this order: 400 for
+a training date outside the project's training years, 409 `too_many_runs` and 409 `duplicate_run`.
+
 ## Routes
 
 `P` stands for `/projects/:project`. A role includes those before it: viewer, editor, owner. Whoever
@@ -131,6 +148,7 @@ isn't in a project gets 404 from its routes.
 | `PUT P/observations/:variable` | editor, key | Replaces a variable's observations, and corrects its runs again |
 | `PUT P/observations/:variable/seasons` | editor | Chooses a variable's seasons, and corrects its runs again |
 | `POST P/runs` | editor, key | Registers a batch of runs, all or none, and returns their `ids` |
+| `POST P/runs/copy` | editor, key | Registers a copy of the `run` with this id, and returns the copy's `id` |
 | `DELETE P/runs/:id` | editor | Deletes a run |
 | `POST P/members` | owner | Gives the account with this `name` this `role` |
 | `DELETE P/members/:id` | owner, or that member | Removes a member |
@@ -146,8 +164,8 @@ Browsing takes a `filter`, such as `model in ("CESM2", "MIROC6") and status != "
 `realization`, `first_year`, `last_year`, `status` and `created_at`. The reply's `total` counts all
 the matches. Every list takes a `limit` of up to 100, and as `after`, the previous page's `next`.
 
-A script that may retry an upload should send an `idempotency-key` header, so that a repeat gets the
-first reply.
+A script that may retry an upload or a copy should send an `idempotency-key` header, so that a repeat
+gets the first reply.
 
 In a project that has thousands of long runs, replacing observations, changing seasons or deleting the
 project can take minutes. Each is allowed 30, so give the client and any proxy as long. Meanwhile the
@@ -179,7 +197,8 @@ Proved, for every input:
 Proved, for every route, including any that's added later:
 - It reaches a project's runs and observations only after the caller's membership of that project
   has been looked up and found, in the same request. The one other way to runs, which `GET /runs`
-  takes, is limited to the projects of the signed-in caller.
+  and a copy take, is limited to the projects of the signed-in caller. A copy that's sent with a key
+  never takes it.
 - It changes a run, an observed series or its seasons only after it has found the caller, or their key's creator,
   to be an editor or an owner there, and in a transaction that has locked the project. That leaves
   out deleting a whole project.
@@ -199,6 +218,9 @@ Only tested:
   uploads to its own. Every route is tried as a stranger and as someone who has been removed. Lists
   and totals are compared with a plain list as members come and go, and an outsider gets the same
   replies, byte for byte, whether or not a project has a run. How long a reply takes isn't compared.
+- That a copy gives the same answers as a push of its original's upload, up to the largest run, and
+  that neither run changes the other. That an outsider can't tell a run from a missing one by copying
+  it, and that a copy is saved whole or not at all when it races a deletion, a push or another copy.
 - That only an owner can delete a project, manage its keys, give roles or remove someone else.
 - That an upload saves nothing once its sender's role, key or session has ended, even if that
   happens while it's arriving or waiting to be saved.
@@ -210,7 +232,9 @@ Only tested:
 - That a crowd of writes to a busy project, from one member or many, holds up no other project, that
   strangers don't delay a member's write, and that a project can be deleted or corrected again when
   that takes minutes. A held lock stands in for a large project. The largest crowd is 3,500 writes
-  of one kind, on the built server, with up to 1,536 unanswered at once.
+  of one kind, on the built server. Each kind is sent with up to 1,536 unanswered, and again all at
+  once, with another project's reads and writes among it, which all have to succeed. With 1 GB of
+  memory, a burst of 4,800 also left those served, but one of 6,000 didn't.
 - That a series is refused if it's too small to keep or has -9999, and still opens if it's already saved.
 - The limits on a series' values, a batch's runs, a project's runs and variables, and someone's projects.
 
