@@ -38,6 +38,7 @@ claim before access.Uploader.observations(uploader) inside http.run_route {
 claim before access.Uploader.runs(uploader) inside db.change { uploader.holds_lock() }
 claim before access.Uploader.observations(uploader) inside db.change { uploader.holds_lock() }
 
+claim never uses access.runs_of except [browse.list_all_runs, access.Uploader.originals]
 claim never uses access.runs_for_job except [corrections.run]
 claim never uses access.observations_for_job except [corrections.run]
 

@@ -127,12 +127,13 @@ fn register_copy(uploader: Uploader, edit tx: Tx, original_id: Uuid) -> Copied {
 }
 
 fn is_registered(uploader: Uploader, edit tx: Tx, run: Original) -> Bool {
-  tx.one<Uuid>("""
+  found = tx.one<Uuid>("""
     select id from {uploader.runs()}
     where variable = {run.variable} and model = {run.model} and scenario = {run.scenario}
       and realization = {run.realization}
       and first_year = {run.period.first} and last_year = {run.period.last}
-    """) is not none
+    """)
+  found is not none
 }
 
 fn check_room(uploader: Uploader, edit tx: Tx, more_runs: Size) {
