@@ -173,7 +173,7 @@ project's other writes wait. One that gets 503 `project_busy` has saved nothing,
 
 ## What's proved and what's tested
 
-Proved, for every input:
+Proved, for every input, once its values have been rounded to nine places:
 - Each value gets exactly the correction that a run with only its season's training values and
   observations would give it. No other season's samples change it.
 - Within a season, a larger value is never corrected to less than a smaller one.
@@ -181,32 +181,33 @@ Proved, for every input:
   and the ends of a fitted mapping are the true minimums and maximums of the season's samples.
 - Reordering the training values or the observations changes no corrected value, with or without ties.
 - A value inside its season's training range is corrected to one inside its observed range.
-- The number of quantiles, each of them, the one that a tie gets, and each value between two of them
-  is just as "How a value is corrected" says, to the last decimal place.
+- A mapping's quantiles, and the correction of a value that equals one or falls between two, are just
+  as "How a value is corrected" says, to the last decimal place.
 - If a season has over 100 training values, all different, and there are just as many observations,
   correcting those training values gives back exactly the observations, rank for rank.
 - If a season's training values are its observations plus a constant, exactly that constant is taken
   from every value in it. So a model with no bias is left as it is.
-- The background work computes one result for each future value, in order, by the mappings that it
-  fitted from the samples and seasons it was given, and returns those same mappings.
-- It finds a run uncovered just when a future value's season lacks training values or observations,
-  and then gives just the months of those values, ascending.
+- Correcting a run gives one result for each future value, in order, each by its season's mapping.
+- A run is found to be uncovered just when a future value's season lacks training values or
+  observations. Its uncovered months are then the months of those values, ascending.
 - Each of the report's means is exact, rounded down at the ninth place, and is missing just when
-  there are no values or no mapping.
+  there are no values or no mapping. That the report uses the same mappings as the download is only
+  tested.
+
+Those are about the calculation. Getting values into it and out of it is only tested, as listed below.
 
 Proved, for every route, including any that's added later:
-- It reaches a project's runs and observations only after the caller's membership of that project
-  has been looked up and found, in the same request. The one other way to runs, which `GET /runs`
-  and a copy take, is limited to the projects of the signed-in caller. A copy that's sent with a key
-  never takes it.
-- It changes a run, an observed series or its seasons only after it has found the caller, or their key's creator,
-  to be an editor or an owner there, and in a transaction that has locked the project. That leaves
-  out deleting a whole project.
+- A request reaches a project's runs and observations only after finding that its sender is a member.
+- Only `GET /runs` and a copy look for runs across projects, and they look only in the sender's own.
+  A copy that's sent with a key looks only in that key's project.
+- A request changes runs, observations or seasons only after finding that its sender, or its key's
+  creator, is an editor or an owner, and only while it has the project locked. Who may delete a whole
+  project is only tested.
 
-Those two stop at the server library. A proof sees which calls are made, and not which rows Postgres
-returns, so it trusts sign-in, the lookup of a membership or a key, and the SQL that picks out a
-project's rows. `stet test` refuses a statement that names a table directly. The background work has
-no caller, and the library gives it each run's own project.
+These three trust the server library to sign people in, to look up memberships and keys, and to write
+the SQL that picks out a project's rows. Which rows Postgres then returns is only tested, and
+`stet test` refuses a statement that names a table directly. They don't cover the background work,
+which has no sender, and is given each run's own project by the library.
 
 Only tested:
 - Reading and rounding uploads, finding a date's month, loading a run's samples, saving its results,
