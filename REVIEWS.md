@@ -66,3 +66,63 @@ README.md or NOTES.md gives or implies all but the last of these. Each was tried
   It's the open question in NOTES.md.
 - **There's a limit on keys that neither page gives.** After about 1,000 in one project, creating
   another got 409 `too_many_keys`.
+
+## 2027-01-07, of ed48055
+
+A second look at the same code, where the review above didn't go. Its bugs are still open. Tried on
+the built server:
+- Upgrades from the builds 5750e73 and 1331dc7, the second with runs pending. Each mapping, download
+  and report matched a fresh push's. Also a dump and restore, and a stop amid a change.
+- A project of 10,000 runs, each of 10,800 training and 10,800 future values. Correcting them all took
+  3 minutes, changing the seasons 6 s, and deleting it 8 s.
+- The largest runs with 256 MB of memory, 40 of their reports at once, and uploads that take 90 s.
+- Idempotency keys across sessions, keys, roles and restarts, odd account names, 1,000 variables,
+  owners who remove each other at once, and writes that race a project's deletion.
+- What else a long change holds up: its sender's other requests, and other projects' corrections.
+
+No wrong value, lost data or leak between projects turned up. Both bugs break rule 10 of NOTES.md.
+"Held" means what it does above.
+
+### Bugs
+
+1. **Logging out during your own long change stops writes to other projects, even other people's.**
+   - Input: with the default settings, Ann's new observations hold Alps. She's also an editor of Bo's
+     Baltic. She logs out, and half a second later pushes a small run to Baltic from a session that's
+     still open. Then Bo, who isn't in Alps, pushes one there too.
+   - Right answer: 201 for both at once, by rule 10, as they get in 0.02 s without the logout.
+     NOTES.md only lets a logout wait for its own session's write.
+   - Seen, in all three tries: Ann's push took 29.5 s, and Bo's got 503 `project_busy` after 25 s,
+     though Baltic had no long change. The logout got 503 after 30 s. It's the same whether she logs
+     out of the session that sent the change or out of an idle one.
+   - If she pushes to 14 of her other projects instead, or creates 14, everyone waits. A stranger's
+     read of his own project took 28.5 s.
+   - It needs no `psql`. During a real change of seasons in the project of 10,000 runs, Bo's push to
+     Baltic took 5 s, and was answered when that change was.
+   - NOTES.md says that a logout which gets the 503 saves nothing. In four of eight tries, the
+     session had ended anyway.
+
+2. **Long changes in two projects stop every other project's corrections.**
+   - Input: Alps has 300 runs of 10,800 training and 10,800 future values, and gets its observations.
+     A second later, while they're being corrected, hold it by a change of seasons. Have `psql` lock
+     only the pending run whose model sorts last, so that the change is under way. Three seconds
+     later, do all that to a second such project. Then Bo pushes a run of three values to Baltic.
+   - Right answer: it's corrected in about half a second, as it is while only Alps is held. The server
+     has nothing else that it can work on, and by rule 10 one project's wait doesn't hold up another.
+   - Seen, in all three tries: the push got 201, but the run stayed `pending`. Once that lasted 52 s.
+     Twice it lasted until the two projects were freed, after 40 s. Four projects that were being
+     deleted together did the same for 50 s, until they were freed.
+
+### For the owner to decide
+
+Each was tried, and could hurt a user. NOTES.md implies the second and third.
+
+- **Paging by `status` while runs are being corrected skips or repeats some.** Of 1,000 runs, the
+  pages of `sort=status` had only 801, with a `total` of 1,000. Those of `sort=-status` had 1,125.
+  Sorting by `model` was exact. README.md gives no warning.
+- **A run that's trained on part of the year is fitted to the whole year's observations.** With one
+  season, observations from 0 in January to 11 in December, and training values for July alone that
+  equal July's observations, the future 0 and 6 become -6 and 5.5. The run is shown as `corrected`.
+- **One training value is enough to be `corrected`.** With the observations 0 to 199 and the training
+  value 5, the future 4.999, 5 and 5.001 become -0.001, 99.5 and 199.001.
+- **Observations can't be removed,** only replaced. A misspelled variable stays until its project goes.
+- **A password can't be changed,** so the holder of an account can't shut out someone who learns it.
