@@ -4,27 +4,12 @@ import tasks
 import server/db
 import server/scenarios { TestClient, wait }
 import server/test_db
+import ./labs { Lab, Write, hold_bulk, statuses, time_of }
 import ./scenes {
   add_project, add_run, becomes_corrected, join, new_run, observe, push, with_server,
 }
 
 with scenarios, Keys, KeyChecks = FakeKeys.with_keys([("DATABASE_URL", "".bytes)])
-
-// A statement takes none of a test's time, so this stands in for the bulk of a large project: a
-// change to the run named "bulk" can't finish until `time` has passed. A transaction can't sleep,
-// so this slows the database and keeps it busy.
-fn hold_bulk(time: Duration) {
-  scenarios.set_peer("sql", :slow(time / 300))
-  with db.Pool = db.new_pool(), db.Db = test_db.of_scene() {
-    db.transaction(tx => {
-      tx.execute(db.unchecked("select 1 from run where model = 'bulk' for update"))
-      until = Clock.now() + time
-      while Clock.now() < until { _ = tx.one<Int>("select 1") }
-    })
-  }
-
-  scenarios.set_peer("sql", :ok)
-}
 
 test "scripts that wait to push to a busy project don't hold up anyone else" {
   with_server(() => {
@@ -81,12 +66,6 @@ test "40 editors who each wait to delete a run don't hold up anyone else" {
   })
 }
 
-fn time_of(call: fn()) -> Duration {
-  began = Clock.now()
-  call()
-  Clock.now() - began
-}
-
 // At 14 ms for each of the largest runs, the fullest project takes over two minutes to delete.
 test "a project whose runs take five minutes to change can be corrected again, and deleted" {
   with_server(() => {
@@ -123,81 +102,6 @@ fn behind_bulk(send: concurrent fn() -> Int) -> Int {
 }
 
 // ## Every kind of write
-
-type Write =
-  | observe
-  | push
-  | copy_run
-  | choose_seasons
-  | delete_run
-  | set_role
-  | remove_member
-  | add_key
-  | revoke_key
-  | delete_project
-
-// The status of a write, and of the same one when it's sent again.
-table statuses(write: Write) -> (Int, Int) {
-  :observe or :choose_seasons or :set_role => (204, 204)
-  :push or :copy_run                       => (201, 409)
-  :add_key                                 => (201, 201)
-  _                                        => (204, 404)
-}
-
-// A project with a bulk, and the paths of some other things in it.
-data Lab {
-  owner: TestClient,
-  name: Text = "ann",
-  project: Text,
-  run: Text,
-  source: Text,    // Another project of the owner's,
-  original: Text,  // and a run in that.
-  member: Text,
-  key: Text,
-}
-
-fn Lab.new() -> Lab {
-  (owner, _) = (join("ann").with_timeout(10m), join("cy"))
-  project = add_project(owner)
-  _ = observe(owner, project, [1])
-  _ = add_run(owner, project, new_run("bulk"))
-  _ = scenes.set_role(owner, project, "cy", "viewer")
-  source = add_project(owner)
-  Lab {
-    run: add_run(owner, project, new_run("other")),
-    original: add_run(owner, source, new_run("original")),
-    member: scenes.member_path(owner, project, 1),
-    key: "{project}/keys/{scenes.request_key(owner, project, "ann").text_at("id")}",
-    owner,
-    project,
-    source,
-  }
-}
-
-// Returns the same lab, whose writes are sent by a new owner.
-fn Lab.with_new_owner(self, name: Str) -> Lab {
-  owner = join(name).with_timeout(10m)
-  for project in [@project, @source] { _ = scenes.set_role(@owner, project, name, "owner") }
-  Lab { ..self, owner, name }
-}
-
-// Returns the reply's status.
-fn Lab.send(self, write: Write) -> Int {
-  reply = match write {
-    :observe => observe(@owner, @project, [1])
-    :push => push(@owner, @project, [new_run("new")])
-    :copy_run => scenes.copy_run(@owner, @original, @project)
-    :choose_seasons => scenes.set_seasons(@owner, @project, scenes.twelve_seasons)
-    :delete_run => @owner.delete(@run)
-    :set_role => scenes.set_role(@owner, @project, "cy", "editor")
-    :remove_member => @owner.delete(@member)
-    :add_key => scenes.request_key(@owner, @project, @name)
-    :revoke_key => @owner.delete(@key)
-    :delete_project => @owner.delete(@project)
-  }
-
-  reply.status()
-}
 
 test "no write is refused because its project's other runs are slow to change" {
   write = each(Write.all)
