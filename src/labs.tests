@@ -1,6 +1,6 @@
 // Helpers for the tests of busy projects: a way to hold one, and every kind of write to it.
 import server/db
-import server/scenarios { TestClient }
+import server/scenarios { Reply, TestClient, wait }
 import server/test_db
 import ./scenes { add_project, add_run, join, new_run, observe, push }
 
@@ -18,6 +18,20 @@ pub fn hold_bulk(time: Duration) {
   }
 
   scenarios.set_peer("sql", :ok)
+}
+
+// Like `hold_bulk`, but leaves the database as quick as ever, so that others' waits can be timed.
+pub fn hold_quietly(time: Duration) {
+  with db.Pool = db.new_pool(), db.Db = test_db.of_scene() {
+    db.transaction_no_retry(tx => {
+      _ = tx.execute_and_count(db.unchecked("select 1 from run where model = 'bulk' for update"))
+      until = Clock.now() + time
+      while Clock.now() < until {
+        wait(1s)
+        _ = tx.one<Int>("select 1")
+      }
+    })
+  }
 }
 
 pub fn time_of(call: fn()) -> Duration {
@@ -84,8 +98,10 @@ pub fn Lab.with_new_owner(self, name: Str) -> Lab {
 }
 
 // Returns the reply's status.
-pub fn Lab.send(self, write: Write) -> Int {
-  reply = match write {
+pub fn Lab.send(self, write: Write) -> Int { @reply_to(write).status() }
+
+pub fn Lab.reply_to(self, write: Write) -> Reply {
+  match write {
     :observe => observe(@owner, @project, [1])
     :push => push(@owner, @project, [new_run("new")])
     :copy_run => scenes.copy_run(@owner, @original, @project)
@@ -97,6 +113,6 @@ pub fn Lab.send(self, write: Write) -> Int {
     :revoke_key => @owner.delete(@key)
     :delete_project => @owner.delete(@project)
   }
-
-  reply.status()
 }
+
+pub fn is_busy(reply: Reply) -> Bool { reply.status() == 503 and reply.contains("project_busy") }
