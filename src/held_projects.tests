@@ -2,7 +2,8 @@
 import keys { FakeKeys }
 import tasks
 import server/scenarios { wait }
-import ./labs { Lab, hold_quietly, is_busy, time_of }
+import server/test_db
+import ./labs { Lab, Write, hold_quietly, is_busy, time_of }
 import ./scenes { with_server }
 
 with scenarios, Keys, KeyChecks = FakeKeys.with_keys([("DATABASE_URL", "".bytes)])
@@ -26,5 +27,66 @@ test "observations that wait behind a change of seasons are refused, and aren't 
     })
 
     expect lab.owner.get("{lab.project}/observations").int_at("items.0.samples") == 1
+  })
+}
+
+// Runs `meanwhile` a second into this change, which can't finish until `time` has passed.
+fn while_held(lab: Lab, change: Write, time: Duration, meanwhile: concurrent fn()) {
+  _ = tasks.map_index(3, i => match i {
+    0 => hold_quietly(time)
+    1 => {
+      wait(1s)
+      expect lab.send(change) == 204
+    }
+    else => {
+      wait(2s)
+      meanwhile()
+    }
+  })
+}
+
+// All that a write can change in the lab's project. A long change moves the first two along.
+fn contents(lab: Lab) -> List<List<Text?>> {
+  id = lab.project.trim_prefix("/projects/")
+  test_db.rows("""
+    select 'revision ' || max(revision) from run where project = {id}
+    union all select 'seasons ' || jsonb_array_length(seasons) from observations where project = {id}
+    union all select model from run where project = {id}
+    union all select role from st_seat where tenant = {id}
+    union all select 'key' from st_key where holder = {id}
+    order by 1
+    """)
+}
+
+test "whichever change holds a project, a write that can't begin is refused and changes nothing" {
+  set_time_limit(2m)
+  change = each(labs.long_changes)
+  write = each(Write.all.filter(write => write is not :add_key))  // That doesn't wait.
+  with_server(() => {
+    lab = Lab()
+    while_held(lab, change, 45s, () => {
+      expect 25s <= time_of(() => expect is_busy(lab.reply_to(write))) <= 30s
+    })
+
+    wait(5s)
+    untouched = lab.twin()
+    expect untouched.send(change) == 204
+    expect contents(lab) == contents(untouched)
+  })
+}
+
+test "a write that begins at the end of its wait still has time to finish" {
+  with_server(() => {
+    lab = Lab()
+    while_held(lab, :choose_seasons, 25s, () => {
+      wait(500ms)
+      _ = tasks.all(
+        () => expect lab.send(:push) == 201,
+        () => {
+          wait(22s)
+          scenarios.set_peer("sql", :slow(1s))  // as if the batch were a large one
+        },
+      )
+    })
   })
 }

@@ -52,6 +52,9 @@ pub type Write =
   | revoke_key
   | delete_project
 
+// The writes that hold a project, since they may change all of its runs.
+pub const long_changes: List<Write> = [:observe, :choose_seasons, :delete_project]
+
 // The status of a write, and of the same one when it's sent again.
 pub table statuses(write: Write) -> (Int, Int) {
   :observe or :choose_seasons or :set_role => (204, 204)
@@ -74,6 +77,13 @@ pub data Lab {
 
 pub fn Lab.new() -> Lab {
   (owner, _) = (join("ann").with_timeout(10m), join("cy"))
+  Lab.of(owner)
+}
+
+// Returns another lab of the same owner's, with projects of its own.
+pub fn Lab.twin(self) -> Lab { Lab.of(@owner) }
+
+fn Lab.of(owner: TestClient) -> Lab {
   project = add_project(owner)
   _ = observe(owner, project, [1])
   _ = add_run(owner, project, new_run("bulk"))

@@ -1,0 +1,53 @@
+#!/usr/bin/env python3
+"""Holds projects through one copy of the built server, and writes to them through another."""
+import sys
+
+sys.dont_write_bytecode = True
+from held import BUSY, TWELVE_SEASONS, in_background, locked, series, server, small_push, wait_until_held
+
+NEW_OBSERVATIONS = series(1990, [9, 22, 41])
+
+
+def writes_to(project, run, original):
+    return [
+        ("PUT", f"{project}/observations/tas", series(1990, [1, 2, 3])),
+        ("PUT", f"{project}/observations/tas/seasons", {"seasons": [[1], list(range(2, 13))]}),
+        ("POST", f"{project}/runs", small_push("new")),
+        ("POST", f"{project}/runs/copy", {"run": original}),
+        ("DELETE", run),
+        ("POST", f"{project}/members", {"name": "cy", "role": "viewer"}),
+        ("DELETE", project),
+    ]
+
+
+with server() as first, server(copy=1) as second:
+    ann, _ = (first.sign_in("/join", name) for name in ["ann", "cy"])
+    [original] = ann.call("POST", f"{ann.add_empty_project()}/runs", small_push("original"))["ids"]
+
+    # Each write has a project to itself, under each kind of change. Each copy holds half of them.
+    held = [(*ann.add_project(), by_seasons, n) for by_seasons in [True, False] for n in range(7)]
+    for _, run, *_ in held:
+        assert ann.corrected_values(run) == [14.5, 45]
+
+    with locked([run for _, run, *_ in held]):
+        changes = [
+            in_background(ann.send, "PUT", f"{project}/observations/tas/seasons", TWELVE_SEASONS)
+            if by_seasons else
+            in_background(ann.at(second).send, "PUT", f"{project}/observations/tas", NEW_OBSERVATIONS)
+            for project, _, by_seasons, _ in held
+        ]
+        wait_until_held(len(held))
+        writes = [
+            in_background(ann.at(second if by_seasons else first).send, *writes_to(project, run, original)[n])
+            for project, run, by_seasons, n in held
+        ]
+        for write in writes:
+            reply = write.result(timeout=40)
+            assert reply.outcome() == BUSY and 25 <= reply.seconds <= 31, reply
+
+    assert [change.result().status for change in changes] == [204] * len(held)
+    for project, run, by_seasons, _ in held:
+        assert ann.corrected_values(run) == ([14.5, 45] if by_seasons else [15.5, 46])
+        assert len(ann.call("GET", f"{project}/observations")["items"][0]["seasons"]) == (12 if by_seasons else 1)
+        assert ann.call("GET", f"{project}/runs")["total"] == 1
+        assert len(ann.call("GET", f"{project}/members")["items"]) == 1
