@@ -15,6 +15,7 @@ import server/owned
 import server/row_ids
 import server/tables { Admits, OfTenant }
 import server/verbs
+import ./holds
 import ./turns
 
 // ## Callers
@@ -117,16 +118,26 @@ pub fn upload<T: http.Input + Copy + Owned>(
   (project, membership) = api_keys_sql.tenant<Membership>(caller, project_id, upload_scope)
   membership.check_may_upload()
   turns.upload(
-    project,
+    project.id,
     body_size,
     () => request.compute(() => body.read()),
     uploaded => {
       idempotency_sql.write(request, caller, tx => {
+        come_to_gate(edit tx, request, project.id)
         tx.lock(project)
         save(Uploader { caller, project }, edit tx, uploaded)
       })
     },
   )
+}
+
+// Every change to a project does this before it takes the project's lock.
+fn come_to_gate(edit tx: Tx, request: http.Request, project_id: Str) {
+  if turns.is_long_change(request) {
+    holds.shut_gate(edit tx, project_id)
+  } else {
+    holds.pass_gate(edit tx, project_id)
+  }
 }
 
 // An owner of the project, who may manage its upload keys.
@@ -200,6 +211,7 @@ pub fn Queuing.change<C: Changer>(
   save: pure fn(C, edit Tx) fails error.Error allowing marks.InTx,
 ) -> http.Response {
   turns.change(@project_id, () => idempotency_sql.write(request, @caller, tx => {
+    come_to_gate(edit tx, request, @project_id)
     save(C.admit_in_change(@caller, @project_id, edit tx), edit tx)
     http.empty(204)
   }))

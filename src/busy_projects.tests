@@ -1,7 +1,6 @@
 // Projects whose changes take a long time.
 import keys { FakeKeys }
 import tasks
-import server/db
 import server/scenarios { TestClient, wait }
 import server/test_db
 import ./labs { Lab, Write, hold_bulk, statuses, time_of }

@@ -78,15 +78,19 @@ test "whichever change holds a project, a write that can't begin is refused and 
 test "a write that begins at the end of its wait still has time to finish" {
   with_server(() => {
     lab = Lab()
-    while_held(lab, :choose_seasons, 25s, () => {
-      wait(500ms)
-      _ = tasks.all(
-        () => expect lab.send(:push) == 201,
-        () => {
-          wait(22s)
-          scenarios.set_peer("sql", :slow(1s))  // as if the batch were a large one
-        },
-      )
+    _ = tasks.map_index(3, i => match i {
+      0 => hold_quietly(25s)
+      1 => {
+        wait(1s)
+        expect lab.send(:choose_seasons) == 204
+        scenarios.set_peer("sql", :slow(1s))  // as if the batch were a large one
+      }
+      else => {
+        wait(2s)
+        batch = List.filled_by(10, n => scenes.new_run("M{n}"))
+        expect time_of(() => expect scenes.push(lab.owner, lab.project, batch).status() == 201)
+          > 30s
+      }
     })
   })
 }

@@ -13,16 +13,17 @@ import ./corrections
 import ./projects
 import ./seasons { Seasons }
 import ./series { Series, Variable }
+import ./turns
 
 pub fn add_routes(edit router: http.Router<Text>) {
   router.query("GET /projects/:project/observations", list_observations)
   router.with(series.upload_options, uploads => {
-    uploads.with(projects.all_runs_options, group => {
+    uploads.with(turns.long_change_options, group => {
       group.write("PUT /projects/:project/observations/:variable", upload_observations)
     })
   })
 
-  router.with(projects.all_runs_options, group => {
+  router.with(turns.long_change_options, group => {
     group.write("PUT /projects/:project/observations/:variable/seasons", choose_seasons)
   })
 }

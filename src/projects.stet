@@ -10,17 +10,17 @@ import server/row_ids { Id }
 import server/verbs { Verbs }
 import ./access { Member, Projects, Queuing, Uploader }
 import ./calendar { Years }
+import ./turns
 
 pub fn add_routes(edit router: http.Router<Text>) {
   router.change("POST /projects", add_project)
   router.read("GET /projects", list_projects)
   router.query("GET /projects/:project", show_project)
-  router.with(all_runs_options, group => group.write("DELETE /projects/:project", delete_project))
+  router.with(
+    turns.long_change_options,
+    group => group.write("DELETE /projects/:project", delete_project),
+  )
 }
-
-// For a route that may change all of a project's runs. The fullest project has some 60 GB of them,
-// and takes minutes. This is also the longest that the library lets a transaction last.
-pub const all_runs_options = http.Options { time_limit: 30m }
 
 const max_projects_per_creator = 100
 

@@ -4,43 +4,46 @@
 // Join a project's queue once the caller has been admitted and the body has been read, so that
 // neither a stranger nor a slow sender holds up the rest. Join it in the handler, and not in an
 // `http.Order`, where a few hundred waiting requests keep the server from starting others.
+import backoff
 import error
 import runtime
-import server/http
-import server/owned
+import system
+import tasks
+import server/http { Request, Response }
 import server/slots
+import ./holds { Held }
 
-// For a route that queues. Naming the usual limit makes its requests long calls, which have
-// thousands of slots of their own, and so leave the few short ones to reads.
-pub const options = http.Options { time_limit: 30s }
-
-// This leaves a request some of its 30 seconds for the write itself.
+// All of a write's waits together may take this long.
 const longest_wait = 25s
 
-fn busy() -> error.Error {
-  error.with_retry_after(error.unavailable(code: "project_busy"), 5s)
-}
+// For a route that queues. Naming a limit makes its requests long calls, which have thousands of
+// slots of their own, and so leave the few short ones to reads.
+pub const options = http.Options { time_limit: longest_wait + 30s }
 
-// A queue may fill a quarter of the long calls' slots, so a project's two leave half for the rest.
-fn wait_in(queue: Str, write: fn() -> http.Response fails error.Error) -> http.Response {
-  capacity = http.capacity() else panic("the server is running")
-  places = slots.Limit { name: "places", max_per_key: capacity.max_long_running.ceil_div(4) }
-  slots.try_run(places, queue, () => {
-    slots.run_when_free(queue, () => 1, longest_wait, write) else fail busy()
-  }) else fail busy()
-}
+// For a route that may change all of a project's runs. The fullest project has some 60 GB of them,
+// and takes minutes. The library lets a transaction last 30.
+pub const long_change_options = http.Options { time_limit: longest_wait + long_change_time }
+
+const long_change_time = 30m
+
+// This goes by the route's time limit, so no route can take minutes and not count as one.
+pub fn is_long_change(request: Request) -> Bool { request.time_limit_ms() >= long_change_time.ms() }
 
 // A project's uploads share a queue, whichever keys they came with.
 // Parsing a body takes several times its size, so that's only done once there's room for it.
 pub fn upload<T: Owned>(
-  project: owned.Tenant,
+  project_id: Str,
   body_size: Size,
   parse: fn() -> T fails error.Error,
-  save: fn(T) -> http.Response fails error.Error,
-) -> http.Response {
-  slots.run_when_free_by_size("bodies for {project.id}", body_size, room_for_bodies(), 0s, () => {
+  save: fn(T) -> Response fails error.Error | Held,
+) -> Response {
+  waiter = Waiter()
+  slots.run_when_free_by_size("bodies for {project_id}", body_size, room_for_bodies(), 0s, () => {
     uploaded = parse()
-    wait_in("uploads to {project.id}", () => save(uploaded))
+    waiter.in_queue(
+      "uploads to {project_id}",
+      () => waiter.in_turn(project_id, () => save(uploaded)),
+    )
   }) else fail busy()
 }
 
@@ -51,15 +54,58 @@ fn room_for_bodies() -> Size {
 }
 
 // Its other changes share a second, so that removing a member needn't wait for every upload.
-pub fn change(project_id: Str, save: fn() -> http.Response fails error.Error) -> http.Response {
-  wait_in("changes to {project_id}", save)
+pub fn change(project_id: Str, save: fn() -> Response fails error.Error | Held) -> Response {
+  waiter = Waiter()
+  waiter.in_queue("changes to {project_id}", () => waiter.in_turn(project_id, save))
 }
 
 // For a write that takes no project's lock, but may wait for another by the same person.
 pub fn personal(
   what: Str,
   caller: http.SignedIn<Text>,
-  save: fn() -> http.Response fails error.Error,
-) -> http.Response {
-  wait_in("{what} by {caller.id}", save)
+  save: fn() -> Response fails error.Error,
+) -> Response {
+  Waiter().in_queue("{what} by {caller.id}", save)
+}
+
+fn busy() -> error.Error {
+  error.with_retry_after(error.unavailable(code: "project_busy"), 5s)
+}
+
+// A write that has yet to begin.
+type Waiter { gives_up_at: MonotonicTime }
+
+fn Waiter.new() -> Waiter { Waiter { gives_up_at: Clock.monotonic() + longest_wait } }
+
+fn Waiter.time_left(self) -> Duration { max(@gives_up_at - Clock.monotonic(), 0s) }
+
+// A queue may fill a quarter of the long calls' slots, so a project's two leave half for the rest.
+fn Waiter.in_queue(self, queue: Str, write: fn() -> Response fails error.Error) -> Response {
+  capacity = http.capacity() else panic("the server is running")
+  places = slots.Limit { name: "places", max_per_key: capacity.max_long_running.ceil_div(4) }
+  slots.try_run(places, queue, () => @in_line(queue, write)) else fail busy()
+}
+
+fn Waiter.in_line(self, line: Str, write: fn() -> Response fails error.Error) -> Response {
+  slots.run_when_free(line, () => 1, @time_left(), write) else fail busy()
+}
+
+// One of a project's writes goes to the database at a time, in the order that they reach the front
+// of their queues. If another copy has it held, that one keeps trying.
+fn Waiter.in_turn(
+  self,
+  project_id: Str,
+  save: fn() -> Response fails error.Error | Held,
+) -> Response {
+  @in_line("turn at {project_id}", () => @keep_trying(save))
+}
+
+fn Waiter.keep_trying(self, save: fn() -> Response fails error.Error | Held) -> Response {
+  var pauses = backoff.Backoff(system.no_limit, first_delay: 10ms, max_delay: 250ms)
+  loop {
+    return save() catch Held(_) {
+      if @time_left() == 0s or not pauses.wait() { fail busy() }
+      continue
+    }
+  }
 }
