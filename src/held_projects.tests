@@ -1,10 +1,12 @@
 // A project is held while a long change to it is under way. These test who else that may reach.
 import keys { FakeKeys }
 import tasks
-import server/scenarios { wait }
+import server/scenarios { Reply, TestClient, becomes_true, wait }
 import server/test_db
 import ./labs { Lab, Write, hold_quietly, is_busy, time_of }
-import ./scenes { with_server }
+import ./scenes {
+  add_project, add_run, join, new_run, observe, push, set_seasons, twelve_seasons, with_server,
+}
 
 with scenarios, Keys, KeyChecks = FakeKeys.with_keys([("DATABASE_URL", "".bytes)])
 
@@ -21,8 +23,7 @@ test "observations that wait behind a change of seasons are refused, and aren't 
       }
       else => {
         wait(2s)
-        expect time_of(() => expect is_busy(scenes.observe(lab.owner, lab.project, [9, 22, 41])))
-          < 31s
+        expect time_of(() => expect is_busy(observe(lab.owner, lab.project, [9, 22, 41]))) < 31s
       }
     })
 
@@ -87,9 +88,59 @@ test "a write that begins at the end of its wait still has time to finish" {
       }
       else => {
         wait(2s)
-        batch = List.filled_by(10, n => scenes.new_run("M{n}"))
-        expect time_of(() => expect scenes.push(lab.owner, lab.project, batch).status() == 201)
-          > 30s
+        batch = List.filled_by(10, n => new_run("M{n}"))
+        expect time_of(() => expect push(lab.owner, lab.project, batch).status() == 201) > 30s
+      }
+    })
+  })
+}
+
+// ## Many held projects
+
+// Returns the paths of projects that each have observations and a bulk, which has been corrected.
+fn bulky_projects(owner: TestClient, count: Size) -> List<Text> {
+  projects = List.filled_by(count, _ => {
+    project = add_project(owner)
+    _ = observe(owner, project, [8, 21, 40])
+    _ = add_run(owner, project, new_run("bulk"))
+    project
+  })
+
+  expect becomes_true(
+    1m,
+    () => test_db.rows("select 1 from run where status = 'pending'").is_empty(),
+  )
+  projects
+}
+
+fn send_long(owner: TestClient, project: Str, kind: Write) -> Reply {
+  match kind {
+    :observe => observe(owner, project, [9, 22, 41])
+    :choose_seasons => set_seasons(owner, project, twelve_seasons)
+    :delete_project => owner.delete(project)
+    else => panic("it's a long change")
+  }
+}
+
+fn expect_at_once(status: Int, send: fn() -> Reply) {
+  expect time_of(() => expect send().status() == status) < 2s
+}
+
+test "fourteen projects that are sent long changes don't hold up another" {
+  with_server(() => {
+    (ann, bo) = (join("ann").with_timeout(10m), join("bo"))
+    (held, baltic) = (bulky_projects(ann, 14), add_project(bo))
+    _ = tasks.map_index(3, i => match i {
+      0 => hold_quietly(10s)
+      1 => {
+        wait(1s)
+        expect tasks.map(held, project => send_long(ann, project, :choose_seasons).status())
+          == List.filled(14, 204)
+      }
+      else => {
+        wait(4s)
+        expect_at_once(200, () => bo.get("{baltic}/runs"))
+        expect_at_once(201, () => push(bo, baltic, [new_run("new")]))
       }
     })
   })
