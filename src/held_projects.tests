@@ -145,3 +145,59 @@ test "fourteen projects that are sent long changes don't hold up another" {
     })
   })
 }
+
+test "however many long changes come, twelve are carried, and all else is served at once" {
+  set_time_limit(2m)
+  (kind, count) = (each(labs.long_changes), each(12, 30))
+  with_server(() => {
+    (ann, bo) = (join("ann").with_timeout(10m), join("bo"))
+    (projects, baltic) = (bulky_projects(ann, count), add_project(bo))
+    _ = observe(bo, baltic, [8, 21, 40])
+    _ = tasks.map_index(count + 2, i => if i == count {
+      hold_quietly(40s)
+    } else if i == count + 1 {
+      wait(8s)
+      expect_at_once(200, () => bo.get("{baltic}/runs"))
+      expect_at_once(201, () => push(bo, baltic, [new_run("new")]))
+      expect becomes_true(
+        2s,
+        () => bo.get("{baltic}/runs").text_at("items.0.status") == "corrected",
+      )
+    } else {
+      wait(1s + 100ms * i)
+      _ = tasks.all(
+        () => {
+          reply = send_long(ann, projects[i], kind)
+          expect if i < 12 { reply.status() == 204 } else { is_busy(reply) }
+        },
+        () => {
+          // A project isn't held by a change that's still waiting to begin.
+          wait(if i < 12 { 20s } else { 5s })
+          status = if i < 12 and kind is :delete_project { 404 } else { 201 }
+          waited = time_of(() => expect push(ann, projects[i], [new_run("new")]).status() == status)
+          expect (waited < 2s) == (i >= 12)
+        },
+      )
+    })
+
+    unchanged = test_db.rows("""
+      select 1 from observations where amounts[1] = 8 and jsonb_array_length(seasons) = 1
+      """)
+    expect unchanged.size == count - 12 + 1
+  })
+}
+
+test "long changes that wait for one project don't use up the twelve" {
+  with_server(() => {
+    (lab, bo) = (Lab(), join("bo"))
+    baltic = add_project(bo)
+    while_held(lab, :observe, 10s, () => {
+      _ = tasks.map_index(31, i => if i < 30 {
+        expect lab.send(if i % 2 == 0 { :observe } else { :choose_seasons }) == 204
+      } else {
+        wait(2s)
+        expect_at_once(204, () => observe(bo, baltic, [8, 21, 40]))
+      })
+    })
+  })
+}
