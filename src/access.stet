@@ -118,6 +118,7 @@ pub fn upload<T: http.Input + Copy + Owned>(
   (project, membership) = api_keys_sql.tenant<Membership>(caller, project_id, upload_scope)
   membership.check_may_upload()
   turns.upload(
+    request,
     project.id,
     body_size,
     () => request.compute(() => body.read()),
@@ -210,7 +211,7 @@ pub fn Queuing.change<C: Changer>(
   request: http.Request,
   save: pure fn(C, edit Tx) fails error.Error allowing marks.InTx,
 ) -> http.Response {
-  turns.change(@project_id, () => idempotency_sql.write(request, @caller, tx => {
+  turns.change(request, @project_id, () => idempotency_sql.write(request, @caller, tx => {
     come_to_gate(edit tx, request, @project_id)
     save(C.admit_in_change(@caller, @project_id, edit tx), edit tx)
     http.empty(204)

@@ -110,7 +110,7 @@ test "no write is refused because its project's other runs are slow to change" {
   })
 }
 
-// The crowd is larger than the server's 16 connections to the database.
+// The crowd is larger than the 16 connections that the server has for all but long changes.
 test "a crowd of writes to a busy project is served in the end, and holds up no other project" {
   (write, people) = (each(Write.all), each(1, 20))
   with_server(() => {

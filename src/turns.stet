@@ -26,12 +26,16 @@ pub const long_change_options = http.Options { time_limit: longest_wait + long_c
 
 const long_change_time = 30m
 
+// Each keeps a connection until it ends, so a copy has this many more than it needs for all else.
+pub const max_long_changes = 12
+
 // This goes by the route's time limit, so no route can take minutes and not count as one.
 pub fn is_long_change(request: Request) -> Bool { request.time_limit_ms() >= long_change_time.ms() }
 
 // A project's uploads share a queue, whichever keys they came with.
 // Parsing a body takes several times its size, so that's only done once there's room for it.
 pub fn upload<T: Owned>(
+  request: Request,
   project_id: Str,
   body_size: Size,
   parse: fn() -> T fails error.Error,
@@ -40,10 +44,7 @@ pub fn upload<T: Owned>(
   waiter = Waiter()
   slots.run_when_free_by_size("bodies for {project_id}", body_size, room_for_bodies(), 0s, () => {
     uploaded = parse()
-    waiter.in_queue(
-      "uploads to {project_id}",
-      () => waiter.in_turn(project_id, () => save(uploaded)),
-    )
+    waiter.write_to(project_id, request, "uploads to {project_id}", () => save(uploaded))
   }) else fail busy()
 }
 
@@ -54,9 +55,12 @@ fn room_for_bodies() -> Size {
 }
 
 // Its other changes share a second, so that removing a member needn't wait for every upload.
-pub fn change(project_id: Str, save: fn() -> Response fails error.Error | Held) -> Response {
-  waiter = Waiter()
-  waiter.in_queue("changes to {project_id}", () => waiter.in_turn(project_id, save))
+pub fn change(
+  request: Request,
+  project_id: Str,
+  save: fn() -> Response fails error.Error | Held,
+) -> Response {
+  Waiter().write_to(project_id, request, "changes to {project_id}", save)
 }
 
 // For a write that takes no project's lock, but may wait for another by the same person.
@@ -65,7 +69,8 @@ pub fn personal(
   caller: http.SignedIn<Text>,
   save: fn() -> Response fails error.Error,
 ) -> Response {
-  Waiter().in_queue("{what} by {caller.id}", save)
+  (waiter, queue) = (Waiter(), "{what} by {caller.id}")
+  with_place_in(queue, () => waiter.in_line(queue, save))
 }
 
 fn busy() -> error.Error {
@@ -80,24 +85,45 @@ fn Waiter.new() -> Waiter { Waiter { gives_up_at: Clock.monotonic() + longest_wa
 fn Waiter.time_left(self) -> Duration { max(@gives_up_at - Clock.monotonic(), 0s) }
 
 // A queue may fill a quarter of the long calls' slots, so a project's two leave half for the rest.
-fn Waiter.in_queue(self, queue: Str, write: fn() -> Response fails error.Error) -> Response {
+fn with_place_in(queue: Str, write: fn() -> Response fails error.Error) -> Response {
   capacity = http.capacity() else panic("the server is running")
   places = slots.Limit { name: "places", max_per_key: capacity.max_long_running.ceil_div(4) }
-  slots.try_run(places, queue, () => @in_line(queue, write)) else fail busy()
+  slots.try_run(places, queue, write) else fail busy()
+}
+
+fn Waiter.write_to(
+  self,
+  project_id: Str,
+  request: Request,
+  queue: Str,
+  save: fn() -> Response fails error.Error | Held,
+) -> Response {
+  with_place_in(queue, () => {
+    if not is_long_change(request) { return @in_turn(project_id, queue, save) }
+
+    // These first have a line of their own. So a project asks for one of the few connections at a
+    // time, and its other writes go on while it waits for that.
+    @in_line("long changes to {project_id}", () => {
+      slots.run_when_free("long changes", () => max_long_changes, @time_left(), () => {
+        @in_turn(project_id, queue, save)
+      }) else fail busy()
+    })
+  })
 }
 
 fn Waiter.in_line(self, line: Str, write: fn() -> Response fails error.Error) -> Response {
   slots.run_when_free(line, () => 1, @time_left(), write) else fail busy()
 }
 
-// One of a project's writes goes to the database at a time, in the order that they reach the front
-// of their queues. If another copy has it held, that one keeps trying.
+// The fronts of a project's two queues take turns to go to the database. If another copy has the
+// project held, the one whose turn it is keeps trying.
 fn Waiter.in_turn(
   self,
   project_id: Str,
+  queue: Str,
   save: fn() -> Response fails error.Error | Held,
 ) -> Response {
-  @in_line("turn at {project_id}", () => @keep_trying(save))
+  @in_line(queue, () => @in_line("turn at {project_id}", () => @keep_trying(save)))
 }
 
 fn Waiter.keep_trying(self, save: fn() -> Response fails error.Error | Held) -> Response {
