@@ -1,7 +1,7 @@
 // A project is held while a long change to it is under way. These test who else that may reach.
 import keys { FakeKeys }
 import tasks
-import server/scenarios { Reply, TestClient, becomes_true, wait }
+import server/scenarios { Reply, TestClient, anonymous, as_user, becomes_true, wait }
 import server/test_db
 import ./labs { Lab, Write, hold_quietly, is_busy, time_of }
 import ./scenes {
@@ -199,5 +199,38 @@ test "long changes that wait for one project don't use up the twelve" {
         expect_at_once(204, () => observe(bo, baltic, [8, 21, 40]))
       })
     })
+  })
+}
+
+// ## Logouts
+
+fn new_session(name: Str) -> TestClient {
+  as_user(name).with_login(anonymous().post("/login", scenes.login(name))).with_timeout(10m)
+}
+
+test "a logout during its sender's long change doesn't hold up their other projects" {
+  with_server(() => {
+    (lab, bo) = (Lab(), join("bo"))
+    (baltic, second) = (add_project(bo), new_session("ann"))
+    _ = scenes.set_role(bo, baltic, "ann", "editor")
+    others = List.filled_by(14, _ => add_project(second))
+    while_held(lab, :observe, 10s, () => {
+      _ = tasks.all(
+        () => expect lab.owner.post("/logout", "").status() == 204,
+        () => {
+          wait(500ms)
+          expect_at_once(201, () => push(second, baltic, [new_run("hers")]))
+          expect_at_once(201, () => push(bo, baltic, [new_run("his")]))
+          _ = tasks.map(others, other => {
+            expect_at_once(201, () => push(second, other, [new_run("hers")]))
+            expect_at_once(201, () => second.post("/projects", scenes.new_project))
+          })
+
+          expect_at_once(200, () => bo.get("{baltic}/runs"))
+        },
+      )
+    })
+
+    expect lab.owner.get("/runs").status() == 401 and second.get("/runs").status() == 200
   })
 }
