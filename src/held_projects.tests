@@ -32,9 +32,15 @@ test "observations that wait behind a change of seasons are refused, and aren't 
 }
 
 // Runs `meanwhile` a second into this change, which can't finish until `time` has passed.
-fn while_held(lab: Lab, change: Write, time: Duration, meanwhile: concurrent fn()) {
+fn while_held(
+  lab: Lab,
+  change: Write,
+  time: Duration,
+  model: Str = "bulk",
+  meanwhile: concurrent fn(),
+) {
   _ = tasks.map_index(3, i => match i {
-    0 => hold_quietly(time)
+    0 => hold_quietly(time, model)
     1 => {
       wait(1s)
       expect lab.send(change) == 204
@@ -232,5 +238,56 @@ test "a logout during its sender's long change doesn't hold up their other proje
     })
 
     expect lab.owner.get("/runs").status() == 401 and second.get("/runs").status() == 200
+  })
+}
+
+test "a waiting logout delays no write, and ends its session just if it says so" {
+  set_time_limit(2m)
+  (change, time, is_idle) = (each(labs.long_changes), each(10s, 40s), each(false, true))
+  with_server(() => {
+    lab = Lab()
+    elsewhere = Write.all.map(_ => Lab { ..lab.twin(), owner: new_session("ann") })
+    leaving = if is_idle { new_session("ann") } else { copy lab.owner }
+
+    // The twins have bulks too, but only this lab's is held.
+    _ = scenes.add_run(lab.owner, lab.project, new_run("heavy"))
+    while_held(lab, change, time, model: "heavy", () => {
+      _ = tasks.all(
+        () => {
+          began = Clock.now()
+          reply = leaving.post("/logout", "")
+          expect if time < 25s { reply.status() == 204 } else { is_busy(reply) }
+          expect Clock.now() - began <= 30s
+        },
+        () => {
+          wait(500ms)
+          for at, write in Write.all {
+            expect time_of(() => expect elsewhere[at].send(write) == labs.statuses(write).0) < 500ms
+          }
+        },
+      )
+    })
+
+    wait(5s)
+    expect leaving.get("/runs").status() == if time < 25s { 401 } else { 200 }
+    expect elsewhere.all(other => other.owner.get("/runs").status() == 200)
+  })
+}
+
+test "a steady stream of its sender's short writes doesn't keep a logout waiting" {
+  with_server(() => {
+    (ann, leaving) = (join("ann"), new_session("ann"))
+    projects = List.filled_by(6, _ => add_project(ann))
+    scenarios.set_peer("sql", :slow(5ms))
+    until = Clock.now() + 3s
+    _ = tasks.map_index(7, i => if i < 6 {
+      wait(7ms * i)
+      while Clock.now() < until {
+        expect push(ann, projects[i], [new_run("{Clock.now()}")]).status() == 201
+      }
+    } else {
+      wait(500ms)
+      expect_at_once(204, () => leaving.post("/logout", ""))
+    })
   })
 }

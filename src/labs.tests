@@ -21,10 +21,10 @@ pub fn hold_bulk(time: Duration) {
 }
 
 // Like `hold_bulk`, but leaves the database as quick as ever, so that others' waits can be timed.
-pub fn hold_quietly(time: Duration) {
+pub fn hold_quietly(time: Duration, model: Str = "bulk") {
   with db.Pool = db.new_pool(), db.Db = test_db.of_scene() {
     db.transaction_no_retry(tx => {
-      _ = tx.execute_and_count(db.unchecked("select 1 from run where model = 'bulk' for update"))
+      _ = tx.execute_and_count(db.unchecked("select 1 from run where model = {model} for update"))
       until = Clock.now() + time
       while Clock.now() < until {
         wait(1s)

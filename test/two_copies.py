@@ -22,7 +22,8 @@ def writes_to(project, run, original):
 
 with server() as first, server(copy=1) as second:
     ann, _ = (first.sign_in("/join", name) for name in ["ann", "cy"])
-    [original] = ann.call("POST", f"{ann.add_empty_project()}/runs", small_push("original"))["ids"]
+    idle = ann.add_empty_project()
+    [original] = ann.call("POST", f"{idle}/runs", small_push("original"))["ids"]
 
     # Each write has a project to itself, under each kind of change. Each copy holds half of them.
     held = [(*ann.add_project(), by_seasons, n) for by_seasons in [True, False] for n in range(7)]
@@ -41,6 +42,12 @@ with server() as first, server(copy=1) as second:
             in_background(ann.at(second if by_seasons else first).send, *writes_to(project, run, original)[n])
             for project, run, by_seasons, n in held
         ]
+        writes.append(in_background(ann.at(second).send, "POST", "/logout"))
+        time.sleep(0.5)
+        for client in [ann, ann.at(second)]:
+            assert client.call("POST", f"{idle}/runs", small_push(str(client.port)))
+        assert not any(write.done() for write in writes), "a push to an idle project had to wait"
+
         for write in writes:
             reply = write.result(timeout=40)
             assert reply.outcome() == BUSY and 25 <= reply.seconds <= 31, reply
