@@ -124,7 +124,7 @@ pub fn upload<T: http.Input + Copy + Owned>(
     () => request.compute(() => body.read()),
     uploaded => {
       idempotency_sql.write(request, caller, tx => {
-        come_to_gate(edit tx, request, project.id)
+        come_to_gate(edit tx, request, caller, project.id)
         tx.lock(project)
         save(Uploader { caller, project }, edit tx, uploaded)
       })
@@ -133,9 +133,9 @@ pub fn upload<T: http.Input + Copy + Owned>(
 }
 
 // Every change to a project does this before it takes the project's lock.
-fn come_to_gate(edit tx: Tx, request: http.Request, project_id: Str) {
+fn come_to_gate(edit tx: Tx, request: http.Request, caller: SignedIn<Text>, project_id: Str) {
   if turns.is_long_change(request) {
-    holds.shut_gate(edit tx, project_id)
+    holds.shut_gate(edit tx, project_id, caller.id)
   } else {
     holds.pass_gate(edit tx, project_id)
   }
@@ -212,7 +212,7 @@ pub fn Queuing.change<C: Changer>(
   save: pure fn(C, edit Tx) fails error.Error allowing marks.InTx,
 ) -> http.Response {
   turns.change(request, @project_id, () => idempotency_sql.write(request, @caller, tx => {
-    come_to_gate(edit tx, request, @project_id)
+    come_to_gate(edit tx, request, @caller, @project_id)
     save(C.admit_in_change(@caller, @project_id, edit tx), edit tx)
     http.empty(204)
   }))

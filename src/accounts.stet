@@ -1,11 +1,14 @@
 // Accounts and their sessions.
+import error
 import server/api_keys_sql
 import server/auth
 import server/http { Anyone, NoLimit, Request, Response, SignedIn }
 import server/members
 import server/members_sql
+import server/rules
 import server/verbs { Verbs }
 import ./database { accounts }
+import ./holds
 import ./turns
 
 pub fn add_routes(edit router: http.Router<Text>) {
@@ -35,6 +38,20 @@ fn log_in(_: Anyone<NoLimit>, request: Request) -> Response {
 }
 
 // A session can't end in the middle of one of its writes, so this may wait for a busy project.
+// `members.log_out` would do that in the database, and may end the session even though it fails.
 fn log_out(caller: SignedIn<Text>, request: Request) -> Response {
-  turns.personal("logouts", caller, () => members.log_out(request, caller, accounts))
+  turns.personal("logouts", caller, () => {
+    // Another logout may already have ended it.
+    end_session(caller, request) catch error.Error { status: 401, .. } {}
+    http.empty(204)
+  })
+}
+
+fn end_session(caller: SignedIn<Text>, request: Request) {
+  sessions = members_sql.list_sessions(request, rules.caller(caller), accounts)
+  current = sessions.first_where(session => session.is_current)
+    else panic("listing them fails if it has ended")
+  holds.between_writes(caller.id, tx => {
+    members.end_session(edit tx, caller.id, current.id, accounts)
+  })
 }

@@ -4,7 +4,9 @@
 // locks, with no limit. So each of a project's writes first passes its gate, which is an advisory
 // lock. Short writes share it, a long change has it alone, and whoever finds it shut is turned
 // back. The project's own lock is then only ever waited for behind short writes.
+import error
 import server/db { Tx }
+import server/marks
 import server/row
 
 // The transaction has been rolled back, and may be tried again.
@@ -17,11 +19,34 @@ pub fn pass_gate(edit tx: Tx, project_id: Str) {
 }
 
 // The first lock keeps out other long changes, so the wait for the gate is a short one.
-pub fn shut_gate(edit tx: Tx, project_id: Str) {
+pub fn shut_gate(edit tx: Tx, project_id: Str, sender_id: Str) {
   holder = "long change to {project_id}"
   is_first = tx.one<Bool>("select pg_try_advisory_xact_lock(hashtextextended({holder}, 0))")
   if not row.required(is_first) { fail Held {} }
   _ = tx.one<Text>("select pg_advisory_xact_lock(hashtextextended({gate(project_id)}, 0))")
+  _ = tx.one<Text>("select pg_advisory_xact_lock_shared(hashtextextended({work(sender_id)}, 0))")
 }
 
+// Runs `save`, which takes the lock that each of this account's writes shares. Their new writes
+// wait behind that, whichever projects they're for. So this doesn't ask for it during one of their
+// long changes, and soon gives way to any other.
+pub fn between_writes(
+  account_id: Str,
+  save: pure fn(edit Tx) fails error.Error allowing marks.InTx,
+) {
+  db.transaction(tx => {
+    is_free =
+      tx.one<Bool>("select pg_try_advisory_xact_lock(hashtextextended({work(account_id)}, 0))")
+    if not row.required(is_free) { fail Held {} }
+    tx.execute("set local lock_timeout = '250ms'")
+    save(edit tx)
+  }) catch error.Error(e) {
+    if e.code == lock_not_available { fail Held {} }
+    fail e
+  }
+}
+
+const lock_not_available: Str = "55P03"
+
 fn gate(project_id: Str) -> Text { "gate of {project_id}" }
+fn work(sender_id: Str) -> Text { "long changes by {sender_id}" }

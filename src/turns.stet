@@ -67,10 +67,10 @@ pub fn change(
 pub fn personal(
   what: Str,
   caller: http.SignedIn<Text>,
-  save: fn() -> Response fails error.Error,
+  save: fn() -> Response fails error.Error | Held,
 ) -> Response {
   (waiter, queue) = (Waiter(), "{what} by {caller.id}")
-  with_place_in(queue, () => waiter.in_line(queue, save))
+  with_place_in(queue, () => waiter.in_line(queue, () => waiter.keep_trying(save)))
 }
 
 fn busy() -> error.Error {

@@ -1,6 +1,7 @@
 #!/usr/bin/env python3
 """Holds projects through one copy of the built server, and writes to them through another."""
 import sys
+import time
 
 sys.dont_write_bytecode = True
 from held import BUSY, TWELVE_SEASONS, in_background, locked, series, server, small_push, wait_until_held
