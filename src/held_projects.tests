@@ -291,3 +291,44 @@ test "a steady stream of its sender's short writes doesn't keep a logout waiting
     })
   })
 }
+
+// ## Corrections
+
+// Gives `count` projects their observations, and holds each by this change `delay` later, amid its
+// corrections. Another project's run then has to be corrected within `limit`.
+fn check_corrections_beside(count: Size, change: Write, delay: Duration, limit: Duration) {
+  (ann, bo) = (join("ann").with_timeout(10m), join("bo"))
+  baltic = add_project(bo)
+  _ = observe(bo, baltic, [8, 21, 40])
+  projects = List.filled_by(count, _ => add_project(ann))
+  for project in projects {
+    _ = push(ann, project, List.filled_by(8, n => new_run("M{n}")) + [new_run("bulk")])
+  }
+
+  scenarios.set_peer("sql", :slow(10ms))
+  _ = tasks.map(projects, project => expect observe(ann, project, [8, 21, 40]).status() == 204)
+  wait(delay)
+  _ = tasks.map_index(3, i => match i {
+    0 => hold_quietly(10s)
+    1 => {
+      wait(100ms)
+      _ = tasks.map(projects, project => expect send_long(ann, project, change).status() == 204)
+    }
+    else => {
+      wait(3s)
+      run = add_run(bo, baltic, new_run("tiny", future: [15, 35]))
+      expect becomes_true(limit, () => bo.get(run).text_at("status") == "corrected")
+      expect bo.get("{run}/corrected.csv").body.lines()[1..]
+        == ["2050-01-01,15,14.5", "2050-01-01,35,45"]
+    }
+  })
+
+  expect becomes_true(
+    15s,
+    () => test_db.rows("select 1 from run where status = 'pending'").is_empty(),
+  )
+}
+
+test "four changes of seasons amid corrections don't stop another project's" {
+  with_server(() => check_corrections_beside(4, :choose_seasons, 0s, 3s))
+}
