@@ -84,6 +84,12 @@ def small_push(model):
     return {"runs": [run_of(model, [10, 20, 30], [15, 35])]}
 
 
+def large_push(name):
+    """Returns 32 MB: 75 runs, each of 30 years' training values and as many future ones."""
+    values = [round(100 + day * 7919 % 10_000 / 100, 2) for day in range(10_800)]
+    return encoded({"runs": [run_of(f"{name}-{n:02}", values, values) for n in range(75)]})
+
+
 @contextlib.contextmanager
 def server(copy=0, **settings):
     """Starts a copy of the service, and gives a client of it who isn't signed in."""
