@@ -332,6 +332,7 @@ pub fn observations_for_job(project: owned.Tenant) -> sql.Rows<Observations> {
   Observations.readable(project)
 }
 
+// A held project's are left until it's free, since its change may have them locked.
 pub fn pending_runs() -> owned.Due<Runs, auth.TenantMarker> {
-  Runs.whole().due_when("status = 'pending'")
+  Runs.whole().due_when("status = 'pending' and {holds.passes_gate<Runs>()}")
 }

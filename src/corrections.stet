@@ -48,13 +48,25 @@ pub fn run() {
     none,
     once_per: "revision",
     read_inputs,
-    (_: Tenant, job: jobs.Job<Inputs>) => {
+    (_: Worker, job: jobs.Job<Inputs>) => {
       cores.compute(() => correct(job.value)) else fail error.unavailable("it ran out of time")
     },
     save,
     // The work is bound by the CPU, and more at once would take the connections that requests need.
     jobs.Options { max_concurrent: 4 },
   )
+}
+
+// What each step of a run's correction is done as.
+type Worker { project: Tenant }
+
+Worker is owned.Worker<Tenant> {
+  // There are few workers, so none may wait long for a run. One that a long change locks while it's
+  // being corrected is given up, and is found again once its project is free.
+  fn admit(take project: Tenant, _work: Str, edit tx: Tx) -> Worker {
+    _ = tx.one<Text>("select set_config('lock_timeout', '1s', true)")
+    Worker { project }
+  }
 }
 
 data PendingRun is Row { id: Uuid, revision: Int }
@@ -90,11 +102,11 @@ type Outcome = corrected(List<Amount>) | uncovered(List<Month>)
 data Correction { revision: Int, upload_id: Uuid, seasons: Seasons, fit: Fit, outcome: Outcome }
 
 // Work that was cut short is simply done again.
-fn read_inputs(project: Tenant, edit tx: Tx, pending: PendingRun, _was_cut_short: Bool) -> Inputs? {
+fn read_inputs(worker: Worker, edit tx: Tx, pending: PendingRun, _was_cut_short: Bool) -> Inputs? {
   inputs_of(
     edit tx,
-    access.runs_for_job(project).read_only(),
-    access.observations_for_job(project),
+    access.runs_for_job(worker.project).read_only(),
+    access.observations_for_job(worker.project),
     pending.id,
   )
 }
@@ -156,7 +168,7 @@ fn correct(inputs: Inputs) -> Correction {
 
 // The run is locked, and is as it is now. If its observations or seasons have changed meanwhile, it
 // stays pending.
-fn save(project: Tenant, edit tx: Tx, found: PendingRun?, correction: Correction) {
+fn save(worker: Worker, edit tx: Tx, found: PendingRun?, correction: Correction) {
   current = found else return
   if current.revision != correction.revision { return }
 
@@ -166,7 +178,7 @@ fn save(project: Tenant, edit tx: Tx, found: PendingRun?, correction: Correction
   }
 
   tx.must_change("""
-    update {access.runs_for_job(project)}
+    update {access.runs_for_job(worker.project)}
     set corrected_from = {correction.upload_id}, fitted_seasons = {AsText(correction.seasons)},
       {results}
     where id = {current.id}

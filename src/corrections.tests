@@ -55,12 +55,13 @@ test "a correction isn't saved if its observations were replaced while it was wo
     path = add_run(ann, project, new_run("CESM2"))
     with db.Pool = db.new_pool(), db.Db = test_db.of_scene() {
       tenant = row.required(owned.owner_by_row(AnyRuns.whole(), "model", "CESM2"))
+      worker = Worker { project: copy tenant }
       inputs = db.transaction(tx => {
-        read_inputs(tenant, edit tx, only_run(tenant, edit tx), _was_cut_short: false)
+        read_inputs(worker, edit tx, only_run(tenant, edit tx), _was_cut_short: false)
       }) else panic("a pending run has inputs")
 
       _ = observe(ann, project, [12, 22, 32])
-      db.transaction(tx => save(tenant, edit tx, only_run(tenant, edit tx), correct(inputs)))
+      db.transaction(tx => save(worker, edit tx, only_run(tenant, edit tx), correct(inputs)))
     }
 
     expect becomes_corrected(ann, path) and saved_results() == ["27"]

@@ -333,7 +333,8 @@ test "four changes of seasons amid corrections don't stop another project's" {
   with_server(() => check_corrections_beside(4, :choose_seasons, 0s, 3s))
 }
 
-// The delays put the changes before a correction begins, and between its reading and its saving.
+// The delays put the changes before and among the corrections. A worker's limit on waiting for a
+// lock doesn't follow the test's clock, so test/corrections.py tries that.
 test "no long change delays another project's corrections, wherever it finds its own" {
   set_time_limit(5m)
   (change, count, delay) = (each(labs.long_changes), each(4, 12), each(0ms, 600ms, 750ms))

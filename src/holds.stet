@@ -5,6 +5,7 @@
 // lock. Short writes share it, a long change has it alone, and whoever finds it shut is turned
 // back. The project's own lock is then only ever waited for behind short writes.
 import error
+import sql
 import server/db { Tx }
 import server/marks
 import server/row
@@ -18,13 +19,19 @@ pub fn pass_gate(edit tx: Tx, project_id: Str) {
   if not row.required(is_open) { fail Held {} }
 }
 
-// The first lock keeps out other long changes, so the wait for the gate is a short one.
+// The same, as a condition on a row's `project`.
+pub fn passes_gate<T: sql.Named>() -> sql.Where<T> {
+  "pg_try_advisory_xact_lock_shared(hashtextextended({gate("")} || project, 0))"
+}
+
+// The first lock is for `between_writes` to see. The second keeps out other long changes, so the
+// wait for the gate is a short one.
 pub fn shut_gate(edit tx: Tx, project_id: Str, sender_id: Str) {
+  _ = tx.one<Text>("select pg_advisory_xact_lock_shared(hashtextextended({work(sender_id)}, 0))")
   holder = "long change to {project_id}"
   is_first = tx.one<Bool>("select pg_try_advisory_xact_lock(hashtextextended({holder}, 0))")
   if not row.required(is_first) { fail Held {} }
   _ = tx.one<Text>("select pg_advisory_xact_lock(hashtextextended({gate(project_id)}, 0))")
-  _ = tx.one<Text>("select pg_advisory_xact_lock_shared(hashtextextended({work(sender_id)}, 0))")
 }
 
 // Runs `save`, which takes the lock that each of this account's writes shares. Their new writes

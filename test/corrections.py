@@ -1,17 +1,10 @@
 #!/usr/bin/env python3
-"""Holds four projects of 300 long runs amid their corrections, and has another's run corrected.
-
-It takes a few minutes. After `stet build`, run it on an empty database:
-
-    PROGRAM=tmp/main PORT=8080 DATABASE_URL=… slow/corrections.py
-"""
+"""Holds four projects of 300 long runs amid their corrections, and has another's run corrected."""
 import contextlib
-import pathlib
 import sys
 import time
 
 sys.dont_write_bytecode = True
-sys.path.append(str(pathlib.Path(__file__).parent.parent / "test"))
 from held import TWELVE_SEASONS, in_background, large_push, locked, series, server, small_push, wait_until_held
 
 PENDING = "runs?filter=status%3D%22pending%22&sort=-model"
