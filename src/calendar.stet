@@ -17,19 +17,28 @@ pub Years is Row {
   last as "last_year"
 }
 
-pub fn Years.has(self, day: Day) -> Bool {
-  @first <= (year_of(day) else panic("a Day has a year")) <= @last
-}
+pub fn Years.has(self, day: Day) -> Bool { @first <= day.year <= @last }
 
 // Many models have twelve months of 30 days, so February may have 30 in any year.
-pub type Day = Text where year_of(it) is not none, "must be a date such as 2050-01-31"
+// A push has millions of these, so they're kept in four bytes and not as text.
+pub type Day { year: u16, month: u8, day: u8 } where 1 <= month <= 12
 
-pub fn month_of(day: Day) -> Month { day[5..7].to_int() else panic("a Day has a month") }
-
-// Returns none unless the text is a Day.
-fn year_of(text: Str) -> Int? {
-  if text.size != 10 { return none }
-  is_late_february = text.ends_with("-02-29") or text.ends_with("-02-30")
-  date = try time.Date.read(if is_late_february { "{text.first_bytes(8)}28" } else { text })
-  date.year
+pub Day is Shown {
+  fn text(self) -> Text {
+    "{Int(@year).zero_pad(4)}-{Int(@month).zero_pad(2)}-{Int(@day).zero_pad(2)}"
+  }
 }
+
+pub Day is FromText {
+  misfit = "must be a date such as 2050-01-31"
+
+  fn read(text: Str) -> Day? {
+    if text.size != 10 { return none }
+    is_late_february = text.ends_with("-02-29") or text.ends_with("-02-30")
+    date = try time.Date.read(if is_late_february { "{text.first_bytes(8)}28" } else { text })
+    day = if is_late_february { try text.last_bytes(2).to_int() } else { Int(date.day) }
+    Day { year: u16(date.year), month: u8(date.month), day: u8(day) }
+  }
+}
+
+pub fn month_of(day: Day) -> Month { day.month }
