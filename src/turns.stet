@@ -8,32 +8,53 @@ import backoff
 import error
 import runtime
 import system
-import tasks
 import server/http { Request, Response }
 import server/slots
 import ./holds { Held }
+import ./lobby { Lobby }
+
+// ## Limits
 
 // All of a write's waits together may take this long.
 const longest_wait = 25s
 
-// For a route that queues. Naming a limit makes its requests long calls, which have thousands of
-// slots of their own, and so leave the few short ones to reads.
-pub const options = http.Options { time_limit: longest_wait + 30s }
-
-// For a route that may change all of a project's runs. The fullest project has some 60 GB of them,
-// and takes minutes. The library lets a transaction last 30.
-pub const long_change_options = http.Options { time_limit: longest_wait + long_change_time }
-
+// The fullest project has some 60 GB of runs, and takes minutes to change. This is also the longest
+// that the library lets a transaction last.
 const long_change_time = 30m
 
 // Each keeps a connection until it ends, so a copy has this many more than it needs for all else.
 pub const max_long_changes = 12
 
+// For a route that queues. Naming a limit makes its requests long calls, which have thousands of
+// slots of their own, and so leave the few short ones to reads.
+pub const options = http.Options { time_limit: longest_wait + 30s }
+
+// For a route that may change all of a project's runs.
+pub const long_change_options = http.Options { time_limit: longest_wait + long_change_time }
+
 // This goes by the route's time limit, so no route can take minutes and not count as one.
 pub fn is_long_change(request: Request) -> Bool { request.time_limit_ms() >= long_change_time.ms() }
 
+fn long_calls() -> Int {
+  (http.capacity() else panic("the server is running")).max_long_running
+}
+
+// The server keeps a quarter of its memory for large bodies and replies, or else 512 MiB.
+fn room_for_bodies() -> Size {
+  memory = runtime.read(:memory_limit) else return 512 << 20
+  memory / 4
+}
+
+// A body of up to this size doesn't count toward that.
+const largest_small_body = 64 << 10
+
+// ## Writes
+
+// It fails with Held if it can't begin yet, and is then called again.
+type Save = fn() -> Response fails error.Error | Held
+
 // A project's uploads share a queue, whichever keys they came with.
-// Parsing a body takes several times its size, so that's only done once there's room for it.
+// A body is only parsed once there's room for it.
 pub fn upload<T: Owned>(
   request: Request,
   project_id: Str,
@@ -41,96 +62,134 @@ pub fn upload<T: Owned>(
   parse: fn() -> T fails error.Error,
   save: fn(T) -> Response fails error.Error | Held,
 ) -> Response {
-  waiter = Waiter()
-  slots.run_when_free_by_size("bodies for {project_id}", body_size, room_for_bodies(), 0s, () => {
-    uploaded = parse()
-    waiter.write_to(project_id, request, "uploads to {project_id}", () => save(uploaded))
-  }) else fail busy()
-}
+  write = ProjectWrite(request, project_id, "uploads to {project_id}", body_size)
+  with_room("bodies for {project_id}", body_size, 0s, () => {
+    if not write.waiter.may_wait() { fail busy() }
 
-// Half of what the server keeps for all bodies, which is a quarter of its memory, or else 512 MiB.
-fn room_for_bodies() -> Size {
-  memory = runtime.read(:memory_limit) else return 256 << 20
-  memory / 8
+    // A parsed batch takes about as much memory again as its body, and more while it's being saved.
+    // Observations take little, and would keep the room for minutes.
+    parsed_size = if write.is_long { 0 } else { write.waiter.large_body_size }
+    with_room("parsed batches", parsed_size, write.waiter.time_left(), () => {
+      uploaded = parse()
+      write.run(() => save(uploaded))
+    })
+  })
 }
 
 // Its other changes share a second, so that removing a member needn't wait for every upload.
-pub fn change(
-  request: Request,
-  project_id: Str,
-  save: fn() -> Response fails error.Error | Held,
-) -> Response {
-  Waiter().write_to(project_id, request, "changes to {project_id}", save)
+pub fn change(request: Request, project_id: Str, save: Save) -> Response {
+  ProjectWrite(request, project_id, "changes to {project_id}", body_size: 0).run(save)
 }
 
 // For a write that takes no project's lock, but may wait for another by the same person.
-pub fn personal(
-  what: Str,
-  caller: http.SignedIn<Text>,
-  save: fn() -> Response fails error.Error | Held,
-) -> Response {
-  (waiter, queue) = (Waiter(), "{what} by {caller.id}")
-  with_place_in(queue, () => waiter.in_line(queue, () => waiter.keep_trying(save)))
+pub fn personal(what: Str, caller: http.SignedIn<Text>, save: Save) -> Response {
+  queue = "{what} by {caller.id}"
+  waiter = Waiter([copy queue], body_size: 0)
+  with_place_in(queue, () => waiter.in_line(queue, () => waiter.keep_trying(queue, save)))
 }
+
+type ProjectWrite {
+  is_long: Bool,
+  queue: Text,
+  turn: Text,       // The line in which the fronts of the project's two queues take turns.
+  long_line: Text,  // The one in which its long changes wait for a connection.
+  waiter: Waiter,
+}
+
+fn ProjectWrite.new(
+  request: Request,
+  project_id: Str,
+  take queue: Text,
+  body_size: Size,
+) -> ProjectWrite {
+  is_long = is_long_change(request)
+  (turn, long_line) = ("turn at {project_id}", "long changes to {project_id}")
+  waiter = Waiter(if is_long { [turn, long_line] } else { [turn] }, body_size)
+  ProjectWrite { is_long, queue, turn, long_line, waiter }
+}
+
+fn ProjectWrite.run(self, save: Save) -> Response {
+  with_place_in(@queue, () => {
+    if @is_long { @as_long_change(() => @in_turn(save)) } else { @in_turn(save) }
+  })
+}
+
+// A project asks for one of the few connections at a time, and its other writes go on meanwhile.
+fn ProjectWrite.as_long_change(self, write: Write) -> Response {
+  @waiter.in_line(@long_line, () => {
+    var stall = some(Lobby.stall(@long_line, Clock.monotonic()))
+    @waiter.in_line("long changes", at_a_time: max_long_changes, () => {
+      stall = none
+      with_room("bodies of long changes", @waiter.large_body_size, 0s, write)
+    })
+  })
+}
+
+fn ProjectWrite.in_turn(self, save: Save) -> Response {
+  @waiter.in_line(@queue, () => @waiter.in_line(@turn, () => {
+    _stall = if @is_long { some(Lobby.stall(@turn, Clock.monotonic())) } else { none }
+    @waiter.keep_trying(@turn, save)
+  }))
+}
+
+// ## Waiting
+
+type Write = fn() -> Response fails error.Error
 
 fn busy() -> error.Error {
   error.with_retry_after(error.unavailable(code: "project_busy"), 5s)
 }
 
-// A write that has yet to begin.
-type Waiter { gives_up_at: MonotonicTime }
-
-fn Waiter.new() -> Waiter { Waiter { gives_up_at: Clock.monotonic() + longest_wait } }
-
-fn Waiter.time_left(self) -> Duration { max(@gives_up_at - Clock.monotonic(), 0s) }
-
 // A queue may fill a quarter of the long calls' slots, so a project's two leave half for the rest.
-fn with_place_in(queue: Str, write: fn() -> Response fails error.Error) -> Response {
-  capacity = http.capacity() else panic("the server is running")
-  places = slots.Limit { name: "places", max_per_key: capacity.max_long_running.ceil_div(4) }
+fn with_place_in(queue: Str, write: Write) -> Response {
+  places = slots.Limit { name: "places", max_per_key: long_calls().ceil_div(4) }
   slots.try_run(places, queue, write) else fail busy()
 }
 
-fn Waiter.write_to(
-  self,
-  project_id: Str,
-  request: Request,
-  queue: Str,
-  save: fn() -> Response fails error.Error | Held,
-) -> Response {
-  with_place_in(queue, () => {
-    if not is_long_change(request) { return @in_turn(project_id, queue, save) }
-
-    // These first have a line of their own. So a project asks for one of the few connections at a
-    // time, and its other writes go on while it waits for that.
-    @in_line("long changes to {project_id}", () => {
-      slots.run_when_free("long changes", () => max_long_changes, @time_left(), () => {
-        @in_turn(project_id, queue, save)
-      }) else fail busy()
-    })
-  })
+// The bodies of each `kind` may take half of the room for all.
+fn with_room(kind: Str, body_size: Size, wait: Duration, write: Write) -> Response {
+  if body_size == 0 { return write() }
+  slots.run_when_free_by_size(kind, body_size, room_for_bodies() / 2, wait, write) else fail busy()
 }
 
-fn Waiter.in_line(self, line: Str, write: fn() -> Response fails error.Error) -> Response {
-  slots.run_when_free(line, () => 1, @time_left(), write) else fail busy()
+// A write that has yet to begin. `lines` has those ahead of it that may stall.
+type Waiter {
+  lines: List<Text>,
+  large_body_size: Size,
+  gives_up_at: MonotonicTime,
+  ticket: lobby.Ticket,
 }
 
-// The fronts of a project's two queues take turns to go to the database. If another copy has the
-// project held, the one whose turn it is keeps trying.
-fn Waiter.in_turn(
-  self,
-  project_id: Str,
-  queue: Str,
-  save: fn() -> Response fails error.Error | Held,
-) -> Response {
-  @in_line(queue, () => @in_line("turn at {project_id}", () => @keep_trying(save)))
+fn Waiter.new(take lines: List<Text>, body_size: Size) -> Waiter {
+  Waiter {
+    lines,
+    large_body_size: if body_size > largest_small_body { body_size } else { 0 },
+    gives_up_at: Clock.monotonic() + longest_wait,
+    ticket: Lobby.new_ticket(),
+  }
 }
 
-fn Waiter.keep_trying(self, save: fn() -> Response fails error.Error | Held) -> Response {
+fn Waiter.time_left(self) -> Duration { max(@gives_up_at - Clock.monotonic(), 0s) }
+
+fn Waiter.may_wait(self) -> Bool {
+  limits = lobby.Limits { places: long_calls() / 2, bytes: room_for_bodies() / 4 }
+  Lobby.may_wait(@ticket.id, @lines, @large_body_size, limits, Clock.monotonic())
+}
+
+// The library asks how many may run at a time every second or so, and none ends the wait.
+fn Waiter.in_line(self, line: Str, at_a_time: Int = 1, write: Write) -> Response {
+  slots.run_when_free(line, () => if @may_wait() { at_a_time } else { none }, @time_left(), write)
+    else fail busy()
+}
+
+// Call this at the front of `line`.
+fn Waiter.keep_trying(self, line: Str, save: Save) -> Response {
   var pauses = backoff.Backoff(system.no_limit, first_delay: 10ms, max_delay: 250ms)
+  var stall: lobby.Stall? = none
   loop {
     return save() catch Held(_) {
-      if @time_left() == 0s or not pauses.wait() { fail busy() }
+      if stall is none { stall = Lobby.stall(line, Clock.monotonic()) }
+      if @time_left() == 0s or not @may_wait() or not pauses.wait() { fail busy() }
       continue
     }
   }
