@@ -340,3 +340,29 @@ test "no long change delays another project's corrections, wherever it finds its
   (change, count, delay) = (each(labs.long_changes), each(4, 12), each(0ms, 600ms, 750ms))
   with_server(() => check_corrections_beside(count, change, delay, 3s))
 }
+
+// ## Idempotency keys
+
+test "a write that reuses the idempotency key of a long change waits outside its own project" {
+  (change, time) = (each(labs.long_changes), each(8s, 40s))
+  with_server(() => {
+    (lab, bo) = (Lab(), join("bo"))
+    baltic = add_project(bo)
+    _ = scenes.set_role(bo, baltic, "ann", "editor")
+    keyed = Lab { ..lab, owner: lab.owner.with_header("idempotency-key", "upload 1") }
+    while_held(keyed, change, time, () => {
+      _ = tasks.all(
+        () => {
+          reply = push(keyed.owner, baltic, [new_run("hers")])
+          expect if time < 25s { reply.text_at("code") == "key_reused" } else { is_busy(reply) }
+        },
+        () => {
+          wait(500ms)
+          expect_at_once(201, () => push(bo, baltic, [new_run("his")]))
+        },
+      )
+    })
+
+    expect bo.get("{baltic}/runs").int_at("total") == 1
+  })
+}

@@ -9,6 +9,11 @@ from held import BUSY, TWELVE_SEASONS, in_background, locked, series, server, sm
 NEW_OBSERVATIONS = series(1990, [9, 22, 41])
 
 
+def choose_seasons(client, project):
+    key = {"idempotency-key": f"seasons-{project[-8:]}"}
+    return client.send("PUT", f"{project}/observations/tas/seasons", TWELVE_SEASONS, key)
+
+
 def writes_to(project, run, original):
     return [
         ("PUT", f"{project}/observations/tas", series(1990, [1, 2, 3])),
@@ -33,7 +38,7 @@ with server() as first, server(copy=1) as second:
 
     with locked([run for _, run, *_ in held]):
         changes = [
-            in_background(ann.send, "PUT", f"{project}/observations/tas/seasons", TWELVE_SEASONS)
+            in_background(choose_seasons, ann, project)
             if by_seasons else
             in_background(ann.at(second).send, "PUT", f"{project}/observations/tas", NEW_OBSERVATIONS)
             for project, _, by_seasons, _ in held
@@ -44,6 +49,7 @@ with server() as first, server(copy=1) as second:
             for project, run, by_seasons, n in held
         ]
         writes.append(in_background(ann.at(second).send, "POST", "/logout"))
+        writes.append(in_background(choose_seasons, ann.at(second), held[2][0]))  # as a script's retry
         time.sleep(0.5)
         for client in [ann, ann.at(second)]:
             assert client.call("POST", f"{idle}/runs", small_push(str(client.port)))
