@@ -119,6 +119,7 @@ pub fn upload<T: http.Input + Copy + Owned>(
   membership.check_may_upload()
   turns.upload(
     request,
+    caller,
     project.id,
     body_size,
     () => request.compute(() => body.read()),
@@ -135,7 +136,7 @@ pub fn upload<T: http.Input + Copy + Owned>(
 // Every change to a project does this before it takes the project's lock.
 fn come_to_gate(edit tx: Tx, request: http.Request, caller: SignedIn<Text>, project_id: Str) {
   if turns.is_long_change(request) {
-    holds.shut_gate(edit tx, project_id, caller.id)
+    holds.shut_gate(edit tx, project_id, caller.id, turns.idempotency_key(request))
   } else {
     holds.pass_gate(edit tx, project_id)
   }
@@ -211,7 +212,7 @@ pub fn Queuing.change<C: Changer>(
   request: http.Request,
   save: pure fn(C, edit Tx) fails error.Error allowing marks.InTx,
 ) -> http.Response {
-  turns.change(request, @project_id, () => idempotency_sql.write(request, @caller, tx => {
+  turns.change(request, @caller, @project_id, () => idempotency_sql.write(request, @caller, tx => {
     come_to_gate(edit tx, request, @caller, @project_id)
     save(C.admit_in_change(@caller, @project_id, edit tx), edit tx)
     http.empty(204)

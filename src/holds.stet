@@ -24,14 +24,26 @@ pub fn passes_gate<T: sql.Named>() -> sql.Where<T> {
   "pg_try_advisory_xact_lock_shared(hashtextextended({gate("")} || project, 0))"
 }
 
-// The first lock is for `between_writes` to see. The second keeps out other long changes, so the
-// wait for the gate is a short one.
-pub fn shut_gate(edit tx: Tx, project_id: Str, sender_id: Str) {
+// `key` is the request's idempotency key. It and the sender are locked for the functions below to
+// see. The next lock keeps out other long changes, so the wait for the gate is a short one.
+pub fn shut_gate(edit tx: Tx, project_id: Str, sender_id: Str, key: Str?) {
   _ = tx.one<Text>("select pg_advisory_xact_lock_shared(hashtextextended({work(sender_id)}, 0))")
+  if key is some(sent) {
+    _ = tx.one<Text>("select pg_advisory_xact_lock(hashtextextended({use_of(sender_id, sent)}, 0))")
+  }
+
   holder = "long change to {project_id}"
   is_first = tx.one<Bool>("select pg_try_advisory_xact_lock(hashtextextended({holder}, 0))")
   if not row.required(is_first) { fail Held {} }
   _ = tx.one<Text>("select pg_advisory_xact_lock(hashtextextended({gate(project_id)}, 0))")
+}
+
+// Fails with Held if one of this sender's long changes has this idempotency key.
+pub fn check_key_is_free(sender_id: Str, key: Str) {
+  is_free = db.one<Bool>(
+    "select pg_try_advisory_xact_lock_shared(hashtextextended({use_of(sender_id, key)}, 0))"
+  )
+  if not row.required(is_free) { fail Held {} }
 }
 
 // Runs `save`, which takes the lock that each of this account's writes shares. Their new writes
@@ -56,4 +68,5 @@ pub fn between_writes(
 const lock_not_available: Str = "55P03"
 
 fn gate(project_id: Str) -> Text { "gate of {project_id}" }
+fn use_of(sender_id: Str, key: Str) -> Text { "use by {sender_id} of {key}" }
 fn work(sender_id: Str) -> Text { "long changes by {sender_id}" }

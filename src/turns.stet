@@ -8,7 +8,7 @@ import backoff
 import error
 import runtime
 import system
-import server/http { Request, Response }
+import server/http { Request, Response, SignedIn }
 import server/slots
 import ./holds { Held }
 import ./lobby { Lobby }
@@ -35,6 +35,8 @@ pub const long_change_options = http.Options { time_limit: longest_wait + long_c
 // This goes by the route's time limit, so no route can take minutes and not count as one.
 pub fn is_long_change(request: Request) -> Bool { request.time_limit_ms() >= long_change_time.ms() }
 
+pub fn idempotency_key(request: Request) -> Str? { request.header("idempotency-key") }
+
 fn long_calls() -> Int {
   (http.capacity() else panic("the server is running")).max_long_running
 }
@@ -57,12 +59,13 @@ type Save = fn() -> Response fails error.Error | Held
 // A body is only parsed once there's room for it.
 pub fn upload<T: Owned>(
   request: Request,
+  caller: SignedIn<Text>,
   project_id: Str,
   body_size: Size,
   parse: fn() -> T fails error.Error,
   save: fn(T) -> Response fails error.Error | Held,
 ) -> Response {
-  write = ProjectWrite(request, project_id, "uploads to {project_id}", body_size)
+  write = ProjectWrite(request, caller, project_id, "uploads to {project_id}", body_size)
   with_room("bodies for {project_id}", body_size, 0s, () => {
     if not write.waiter.may_wait() { fail busy() }
 
@@ -77,12 +80,12 @@ pub fn upload<T: Owned>(
 }
 
 // Its other changes share a second, so that removing a member needn't wait for every upload.
-pub fn change(request: Request, project_id: Str, save: Save) -> Response {
-  ProjectWrite(request, project_id, "changes to {project_id}", body_size: 0).run(save)
+pub fn change(request: Request, caller: SignedIn<Text>, project_id: Str, save: Save) -> Response {
+  ProjectWrite(request, caller, project_id, "changes to {project_id}", body_size: 0).run(save)
 }
 
 // For a write that takes no project's lock, but may wait for another by the same person.
-pub fn personal(what: Str, caller: http.SignedIn<Text>, save: Save) -> Response {
+pub fn personal(what: Str, caller: SignedIn<Text>, save: Save) -> Response {
   queue = "{what} by {caller.id}"
   waiter = Waiter([copy queue], body_size: 0)
   with_place_in(queue, () => waiter.in_line(queue, () => waiter.keep_trying(queue, save)))
@@ -90,6 +93,8 @@ pub fn personal(what: Str, caller: http.SignedIn<Text>, save: Save) -> Response 
 
 type ProjectWrite {
   is_long: Bool,
+  sender_id: Text,
+  key: Text?,
   queue: Text,
   turn: Text,       // The line in which the fronts of the project's two queues take turns.
   long_line: Text,  // The one in which its long changes wait for a connection.
@@ -98,21 +103,40 @@ type ProjectWrite {
 
 fn ProjectWrite.new(
   request: Request,
+  caller: SignedIn<Text>,
   project_id: Str,
   take queue: Text,
   body_size: Size,
 ) -> ProjectWrite {
   is_long = is_long_change(request)
   (turn, long_line) = ("turn at {project_id}", "long changes to {project_id}")
-  waiter = Waiter(if is_long { [turn, long_line] } else { [turn] }, body_size)
-  ProjectWrite { is_long, queue, turn, long_line, waiter }
+  key = idempotency_key(request)
+  var lines: List<Text> = [turn]
+  if is_long { lines.push(long_line) }
+  if key is some(sent) { lines.push(key_line(caller.id, sent)) }
+  waiter = Waiter(lines, body_size)
+  ProjectWrite { is_long, sender_id: caller.id, key, queue, turn, long_line, waiter }
 }
 
 fn ProjectWrite.run(self, save: Save) -> Response {
   with_place_in(@queue, () => {
+    @wait_for_key()
     if @is_long { @as_long_change(() => @in_turn(save)) } else { @in_turn(save) }
   })
 }
+
+// The library would have this wait for a long change that has the same key, in whichever project,
+// while it kept this one's turn.
+fn ProjectWrite.wait_for_key(self) {
+  key = @key else return
+  line = key_line(@sender_id, key)
+  @waiter.in_line(
+    line,
+    () => @waiter.keep_trying(line, () => holds.check_key_is_free(@sender_id, key)),
+  )
+}
+
+fn key_line(sender_id: Str, key: Str) -> Text { "repeats by {sender_id} of {key}" }
 
 // A project asks for one of the few connections at a time, and its other writes go on meanwhile.
 fn ProjectWrite.as_long_change(self, write: Write) -> Response {
@@ -177,13 +201,18 @@ fn Waiter.may_wait(self) -> Bool {
 }
 
 // The library asks how many may run at a time every second or so, and none ends the wait.
-fn Waiter.in_line(self, line: Str, at_a_time: Int = 1, write: Write) -> Response {
+fn Waiter.in_line<R: Owned>(
+  self,
+  line: Str,
+  at_a_time: Int = 1,
+  write: fn() -> R fails error.Error,
+) -> R {
   slots.run_when_free(line, () => if @may_wait() { at_a_time } else { none }, @time_left(), write)
     else fail busy()
 }
 
 // Call this at the front of `line`.
-fn Waiter.keep_trying(self, line: Str, save: Save) -> Response {
+fn Waiter.keep_trying<R: Owned>(self, line: Str, save: fn() -> R fails error.Error | Held) -> R {
   var pauses = backoff.Backoff(system.no_limit, first_delay: 10ms, max_delay: 250ms)
   var stall: lobby.Stall? = none
   loop {
