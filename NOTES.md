@@ -1,9 +1,7 @@
 # Notes
 
 ## Open questions about the spec
-- Should an upload key be able to copy a run from another project? Whoever may push may send a copy,
-  but rule 5 keeps a key to its own project. So it gets 404 for any other project's run, even one
-  that its creator can see, and no copy that a key sends can succeed.
+None.
 
 ## Rules that must always hold
 1. Within a season, a larger value is never corrected to less than a smaller one.
@@ -14,10 +12,10 @@
 6. A run that has observations always gets corrected, unless a future value falls in a season that
    lacks training values or observations. Then it's `uncovered` until new ones or new seasons cover it.
 7. A bulk upload is saved whole or not at all.
-8. An upload saves nothing once its sender has lost the right to upload, even if it had already begun.
+8. An upload saves nothing once its sender's role, key or session has ended, even if it had already begun.
 9. In a download, each date stays with its own raw and corrected value.
-10. Writes that wait for one project never hold up another, however many people send them. A stranger
-    can't delay a member's write.
+10. Within the limits that README.md gives, nothing that waits for one project delays another project's
+    reads, writes or corrections, whoever sent it. A stranger can't delay a member's write.
 11. A project that's within the limits can be deleted, and can have its observations or seasons changed.
 12. If a season has over 100 training values, all different at nine places, and there are just as many
     observations, correcting those training values gives back exactly the observations, rank for rank.
@@ -30,6 +28,7 @@
 17. A copy of a run gives exactly the answers that pushing the original's upload to its project would.
 18. Copying never changes the original. Afterwards, nothing done to either run, or to its project,
     changes the other.
+19. A write that gets 503 `project_busy` has changed nothing, then or later, so it's safe to send again.
 
 ## Other rules
 - A tie gets the middle quantile, or the lower of the two in the middle. So if a model has more than
@@ -63,15 +62,18 @@
 - A copy is an upload to the project that it's sent to. It never waits for the original's project.
 - A key stops working when its creator leaves the project, and is refused while they're a viewer.
 - If its sender's role changes while an upload is waiting to be saved, it gets 404.
-- A project's writes take turns. One that waits too long, which is 25 to 30 seconds, gets 503 and
-  saves nothing, so send it again. So does a logout that waits that long for its session's write.
+- A project's writes take turns. One that can't begin within 25 to 30 seconds gets 503 `project_busy`,
+  whichever copy has the project held. One that has begun has 30 seconds more at least, or 30 minutes
+  if it's a long change. All observations, seasons and deletions of a project count as long changes.
+- A logout waits for its sender's writes, from any of their sessions, and is refused in the same way.
+  While it waits for a short one, their new writes may pause for a quarter of a second at a time.
+- A write that has the idempotency key of one of its sender's long changes waits for that change too.
+- A held project's runs aren't corrected until it's free, whatever their variable.
 - A write gets that 503 at once if its project's queue is full, so that other projects have room. In
   each copy, a project's uploads may hold an eighth of the memory limit in bodies. They, and its other
   changes, may each hold a quarter of the slots for long requests, which is 768 with 1 GB of memory.
   An upload that there's no room for isn't parsed, so it gets the 503 even if it's malformed.
-- If thousands of writes come faster than their senders can be looked up, some may get a 503 that has
-  no code. Other projects are still served, until the copy has about 5,000 requests open for each GB
-  of its memory limit. Past that it may refuse anyone's, before it knows whose they are.
+- Batches of over 64 KiB are parsed and saved an eighth of the memory limit at a time, and the rest wait.
 - An upload has at most 32 MiB and 1,000 runs, and a series has 1 to 200,000 values.
 - A project has at most 10,000 runs and 1,000 observed variables. Someone who is in 100 projects
   that they created can't create another.

@@ -12,7 +12,8 @@ as CSV.
 
 It needs Postgres 14 or later, creates its own tables, and listens on 127.0.0.1:8080. `HOST` and
 `PORT` change that, and `HOSTS` lists the names that it answers to. Several copies can share a
-database. To try it on a development database, run `sh kit/bin/with-database tmp/main`.
+database. Each opens up to 28 connections to it: 12 for long changes, and 16 for all else, or as many
+as `SQL_POOL` says. To try it on a development database, run `sh kit/bin/with-database tmp/main`.
 
 The service belongs on a network of trusted people. Anyone who can reach it may join, an owner may
 add any account to a project without asking its holder, and storage has no quota.
@@ -148,7 +149,7 @@ isn't in a project gets 404 from its routes.
 | `PUT P/observations/:variable` | editor, key | Replaces a variable's observations, and corrects its runs again |
 | `PUT P/observations/:variable/seasons` | editor | Chooses a variable's seasons, and corrects its runs again |
 | `POST P/runs` | editor, key | Registers a batch of runs, all or none, and returns their `ids` |
-| `POST P/runs/copy` | editor, key | Registers a copy of the `run` with this id, and returns the copy's `id` |
+| `POST P/runs/copy` | editor | Registers a copy of the `run` with this id, and returns the copy's `id` |
 | `DELETE P/runs/:id` | editor | Deletes a run |
 | `POST P/members` | owner | Gives the account with this `name` this `role` |
 | `DELETE P/members/:id` | owner, or that member | Removes a member |
@@ -167,9 +168,28 @@ the matches. Every list takes a `limit` of up to 100, and as `after`, the previo
 A script that may retry an upload or a copy should send an `idempotency-key` header, so that a repeat
 gets the first reply.
 
+## Long changes and busy projects
+
 In a project that has thousands of long runs, replacing observations, changing seasons or deleting the
-project can take minutes. Each is allowed 30, so give the client and any proxy as long. Meanwhile the
-project's other writes wait. One that gets 503 `project_busy` has saved nothing, so send it again.
+project can take minutes. Each of these long changes is allowed 30, so give the client and any proxy
+as long. Meanwhile the project is held: its other writes and its corrections wait, and so does a logout
+by the change's sender. A write or a logout that can't begin within 25 to 30 seconds gets 503
+`project_busy`. It has changed nothing, so send it again.
+
+Other projects are served as usual, within these limits. They're for each copy of the service, and the
+sizes are for each GB of its memory limit, which `STET_MEMORY` sets. Give it at least 1 GB for 32 MiB
+uploads.
+
+| Limit | Past it |
+|-|-|
+| Long changes in 12 projects at a time | Another waits, and may be refused, but doesn't hold its project |
+| 128 MiB in the bodies of those changes | Another gets `project_busy` at once |
+| 1,536 writes that wait for long changes, with 64 MiB in their bodies | Another gets `project_busy` within a few seconds |
+| 256 MiB in all uploads and replies of over 64 KiB | An upload waits, and after 30 s gets a 503 with no code. A large reply gets 503 |
+| About 5,000 open requests | Anyone's may be refused, before the service knows whose it is |
+
+If thousands of writes come faster than their senders can be looked up, some of those may also get a
+503 that has no code.
 
 ## What's proved and what's tested
 
@@ -236,6 +256,13 @@ Only tested:
   of one kind, on the built server. Each kind is sent with up to 1,536 unanswered, and again all at
   once, with another project's reads and writes among it, which all have to succeed. With 1 GB of
   memory, a burst of 4,800 also left those served, but one of 6,000 didn't.
+- That each kind of write, behind each kind of long change, is refused in time and changes nothing.
+  Most of those are also tried from a second copy of the service.
+- That another project's reads, writes and corrections are served during 12 long changes, while 18
+  more wait. That its writes are too while a logout waits, or crowds do for five projects, and that a
+  refused logout ends nothing.
+- That with 1 GB of memory, 20 pushes of 32 MB at once are each saved or refused, and that two are
+  saved while such pushes wait for up to 12 held projects.
 - That a series is refused if it's too small to keep or has -9999, and still opens if it's already saved.
 - The limits on a series' values, a batch's runs, a project's runs and variables, and someone's projects.
 

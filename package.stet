@@ -13,6 +13,9 @@ limits src/main.stet
   only src/projects may use verbs.Verbs.change
   nobody may use verbs.Verbs.change_after, verbs.Verbs.change_then
 
+  // This waits in the database, where its sender's other writes would queue behind it.
+  nobody may use members.log_out
+
   // An opt-out could reach a project's rows with no membership.
   only src/access may use api_keys_sql.tenant, members_sql.member_names
   only src/access, src/upload_keys may use idempotency_sql.write
