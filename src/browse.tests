@@ -36,6 +36,35 @@ test "runs are sorted, filtered and paged by model, scenario and status" {
   })
 }
 
+// Returns each run's realization and first year.
+fn realizations(reply: Reply) -> List<Text> {
+  List.filled_by(reply.int_at("items.size"), at => {
+    "{reply.text_at("items.{at}.realization")} {reply.int_at("items.{at}.period.first")}"
+  })
+}
+
+test "one model's runs are sorted and filtered by realization and period" {
+  with_server(() => {
+    ann = join("ann")
+    project = add_project(ann)
+    _ = scenes.observe(ann, project, [8, 21, 40])
+    for (realization, first) in [("r2", 2041), ("r1", 2071), ("r10", 2041), ("r1", 2041)] {
+      run = new_run("CESM2", future: [15, 35])
+        .replace(`"period"`, "\"realization\":\"{realization}\",\"period\"")
+        .replace("2041", "{first}")
+        .replace("2050", "{first}")
+        .replace("2070", "{first + 29}")
+      _ = add_run(ann, project, run)
+    }
+
+    expect realizations(ann.get("/runs")) == ["r1 2041", "r1 2071", "r10 2041", "r2 2041"]
+    expect realizations(ann.get("/runs?sort=-last_year,-realization"))
+      == ["r1 2071", "r2 2041", "r10 2041", "r1 2041"]
+    expect search(ann, `realization = "r1" and first_year > 2041`).int_at("total") == 1
+    for limit in [0, 101] { expect ann.get("/runs?limit={limit}").status() == 400 }
+  })
+}
+
 test "a query shows and counts only the runs of projects that the caller is in now" {
   with_server(() => {
     (ann, bo) = (join("ann"), join("bo"))

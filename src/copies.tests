@@ -40,12 +40,6 @@ fn Lab.add_copy(self, run: Str, project: Str) -> Text {
   "{project}/runs/{copied.text_at("id")}"
 }
 
-// Returns the project's path.
-fn Lab.add_project_for(self, first: Int, last: Int) -> Text {
-  body = scenes.new_project.replace("1981", "{first}").replace("2010", "{last}")
-  "/projects/{@ann.post("/projects", body).text_at("id")}"
-}
-
 fn Lab.total(self) -> Int { @ann.get("/runs").int_at("total") }
 
 // Returns the run's download, mapping and report.
@@ -195,9 +189,9 @@ test "a copy is refused for a bad id, a missing run, a duplicate or other traini
     expect lab.ann.delete(deleted).status() == 204
     lab.expect_refused(deleted, lab.baltic, 404)
     lab.expect_refused(lab.a, lab.alps, 409, "duplicate_run")
-    lab.expect_refused(lab.a, lab.add_project_for(1991, 2020), 400)
-    lab.expect_refused(lab.a, lab.add_project_for(1960, 1989), 400)
-    _ = lab.add_copy(lab.a, lab.add_project_for(1990, 1990))
+    lab.expect_refused(lab.a, scenes.add_project_for(lab.ann, 1991, 2020), 400)
+    lab.expect_refused(lab.a, scenes.add_project_for(lab.ann, 1960, 1989), 400)
+    _ = lab.add_copy(lab.a, scenes.add_project_for(lab.ann, 1990, 1990))
   })
 }
 
@@ -235,7 +229,7 @@ fn fill(project: Str, runs: Int) {
 
 test "a full project refuses a copy after checking its dates, and before looking for a duplicate" {
   with_lab(lab => {
-    narrow = lab.add_project_for(1990, 1990)
+    narrow = scenes.add_project_for(lab.ann, 1990, 1990)
     fill(narrow, 9_999)
     b = add_run(lab.ann, lab.alps, run_a("B"))
     _ = lab.add_copy(b, narrow)
@@ -285,7 +279,7 @@ test "to someone outside its project, a run is just like one that doesn't exist"
       expect lab.ann.delete(scenes.member_path(lab.ann, lab.alps, 1)).status() == 204
     }
 
-    (has_a_copy, too_late) = (add_project(lab.ann), lab.add_project_for(1991, 2020))
+    (has_a_copy, too_late) = (add_project(lab.ann), scenes.add_project_for(lab.ann, 1991, 2020))
     _ = lab.add_copy(lab.a, has_a_copy)
     for project in [lab.baltic, has_a_copy, too_late] {
       _ = set_role(lab.ann, project, "bo", "owner")

@@ -33,6 +33,17 @@ test "a run waits for its own project's observations of its own variable" {
   })
 }
 
+test "the case of a variable's name matters" {
+  with_server(() => {
+    ann = join("ann")
+    project = add_project(ann)
+    _ = observe(ann, project, [8, 21, 40], "tas")
+    path = add_run(ann, project, new_run("CESM2", variable: "TAS"))
+    wait(5s)
+    expect ann.get(path).text_at("status") == "awaiting_observations"
+  })
+}
+
 test "new observations discard a correction at once, and it's made again" {
   with_server(() => {
     ann = join("ann")

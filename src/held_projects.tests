@@ -101,6 +101,37 @@ test "a write that begins at the end of its wait still has time to finish" {
   })
 }
 
+test "a held project's own reads are answered at once, as it was before the change" {
+  with_server(() => {
+    lab = Lab()
+    ann = lab.owner
+    _ = observe(ann, lab.project, [8, 21, 40])
+    run = add_run(ann, lab.project, new_run("CESM2", future: [15, 35]))
+    expect scenes.becomes_corrected(ann, run)
+
+    _ = tasks.map_index(3, i => match i {
+      0 => hold_quietly(10s)
+      1 => {
+        wait(1s)
+        expect observe(ann, lab.project, [9, 22, 41]).status() == 204
+      }
+      else => {
+        wait(2s)
+        began = Clock.now()
+        expect ann.get(run).text_at("status") == "corrected"
+        expect ann.get("{run}/corrected.csv").body.lines()[1..]
+          == ["2050-01-01,15,14.5", "2050-01-01,35,45"]
+        expect ann.get("{run}/monthly.csv").body.lines()[1] == "1,23,20,23,25,29.75"
+        expect Clock.now() - began < 2s
+      }
+    })
+
+    expect scenes.becomes_corrected(ann, run)
+    expect ann.get("{run}/corrected.csv").body.lines()[1..]
+      == ["2050-01-01,15,15.5", "2050-01-01,35,46"]
+  })
+}
+
 // ## Many held projects
 
 // Returns the paths of projects that each have observations and a bulk, which has been corrected.

@@ -153,3 +153,22 @@ test "bad seasons, or good ones from anyone but an editor or an owner, change no
     expect shown_seasons(bo, project) == [twelve_seasons]
   })
 }
+
+test "a variable's time of upload moves with each upload, and not with its seasons" {
+  with_server(() => {
+    ann = join("ann")
+    project = add_project(ann)
+    _ = observe(ann, project, [8, 21, 40])
+    first = uploaded_at(ann, project)
+
+    scenarios.wait(1s)
+    expect set_seasons(ann, project, twelve_seasons).status() == 204
+    expect uploaded_at(ann, project) == first
+    expect observe(ann, project, [8, 21, 40]).status() == 204
+    expect uploaded_at(ann, project) > first
+  })
+}
+
+fn uploaded_at(client: TestClient, project: Str) -> Moment {
+  json.decode<Moment>(client.get("{project}/observations").json_at("items.0.uploaded_at"))
+}

@@ -22,6 +22,16 @@ test "training years can't run backward" {
   })
 }
 
+test "a project's name has up to 200 characters" {
+  with_server(() => {
+    ann = join("ann")
+    for (size, status) in [(200, 201), (201, 400)] {
+      body = scenes.new_project.replace("Alps", "é".repeat(size))
+      expect ann.post("/projects", body).status() == status
+    }
+  })
+}
+
 test "of two requests for someone's last project, one is refused" {
   with_server(() => {
     ann = join("ann")

@@ -107,3 +107,42 @@ test "each date stays with its own values, in the order of the upload" {
     ]
   })
 }
+
+test "a date has a year of four digits, from 0000 to 9999, and is downloaded as it was sent" {
+  with_server(() => {
+    ann = join("ann")
+    project = scenes.add_project_for(ann, 850, 879)
+    past: List<Text> = ["0850-01-01", "0850-01-01", "0850-01-01"]
+    expect ann.put("{project}/observations/tas", scenes.series(past, [8, 21, 40])).status() == 204
+
+    future = scenes.series(["0999-02-30", "0000-01-01", "9999-12-31"], [15, 35, 20])
+    run = scenes.run_of("CESM2", scenes.series(past, [10, 20, 30]), future)
+    path = add_run(ann, project, run.replace("2041", "0").replace("2070", "9999"))
+    expect becomes_corrected(ann, path)
+    expect ann.get("{path}/corrected.csv").body.lines()[1..]
+      == ["0999-02-30,15,14.5", "0000-01-01,35,45", "9999-12-31,20,21"]
+
+    for bad in [`"850-01-01"`, `"0850-01-01T00:00:00"`, "18500101"] {
+      body = `{"dates":["0850-01-01",BAD,"0850-01-01"],"values":[8,21,40]}`.replace("BAD", bad)
+      refused = ann.put("{project}/observations/tas", body)
+      expect refused.status() == 400 and refused.text_at("field") == "dates[1]"
+    }
+  })
+}
+
+test "rainfall can go below zero, and a model that's too dry can lose its dry days" {
+  with_server(() => {
+    ann = join("ann")
+    project = add_project(ann)
+    _ = observe(ann, project, [0, 5, 10])
+    wet = add_run(ann, project, new_run("wet", training: [1, 5, 10], future: [0]))
+    expect becomes_corrected(ann, wet)
+    expect ann.get("{wet}/corrected.csv").body.lines()[1] == "2050-01-01,0,-1"
+
+    _ = observe(ann, project, [0, 1, 2, 3, 4, 5, 6, 7, 8, 9])
+    training: List<F64> = [0, 0, 0, 0, 0, 0, 0, 0, 5, 9]
+    dry = add_run(ann, project, new_run("dry", training: training, future: [0]))
+    expect becomes_corrected(ann, dry)
+    expect ann.get("{dry}/corrected.csv").body.lines()[1] == "2050-01-01,0,3.42"
+  })
+}

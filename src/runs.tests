@@ -86,3 +86,16 @@ test "someone who has been removed isn't shown a push's reply again" {
     expect push(bo, project, [new_run("CESM2")]).status() == 404
   })
 }
+
+test "a model, a scenario and a realization each have 1 to 100 bytes" {
+  usual = each("CESM2", "ssp245", "r3")
+  with_server(() => {
+    ann = join("ann")
+    project = add_project(ann)
+    run = new_run("CESM2").replace(`"period"`, `"realization":"r3","period"`)
+    longest = "é".repeat(50)
+    expect push(ann, project, [run.replace(usual, longest)]).status() == 201
+    expect push(ann, project, [run.replace(usual, "{longest}a")]).status() == 400
+    expect push(ann, project, [run.replace(usual, "")]).status() == 400
+  })
+}

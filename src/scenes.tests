@@ -25,6 +25,12 @@ pub fn add_project(owner: TestClient) -> Text {
   "/projects/{owner.post("/projects", new_project).text_at("id")}"
 }
 
+// Like `add_project`, with these training years.
+pub fn add_project_for(owner: TestClient, first: Int, last: Int) -> Text {
+  body = new_project.replace("1981", "{first}").replace("2010", "{last}")
+  "/projects/{owner.post("/projects", body).text_at("id")}"
+}
+
 pub fn set_role(owner: TestClient, project: Str, name: Str, role: Str) -> Reply {
   owner.post("{project}/members", json.object().put("name", name).put("role", role).finish())
 }
@@ -98,8 +104,8 @@ pub fn becomes_corrected(client: TestClient, run: Str) -> Bool {
   becomes_true(2m, () => client.get(run).text_at("status") == "corrected")
 }
 
-pub fn request_key(client: TestClient, project: Str, name: Str) -> Reply {
-  body = json.object().put("label", "{name}'s script").put("password", password_of(name))
+pub fn request_key(client: TestClient, project: Str, name: Str, label: Text? = none) -> Reply {
+  body = json.object().put("label", label else "{name}'s script").put("password", password_of(name))
   client.post("{project}/keys", body.finish())
 }
 

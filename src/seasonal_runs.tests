@@ -165,6 +165,19 @@ test "each season has as many quantiles as its own training values call for" {
   })
 }
 
+test "a run with one training value is corrected against all of its season's observations" {
+  with_server(() => {
+    ann = join("ann")
+    project = add_project(ann)
+    observe(ann, project, List.filled_by(12, at => (at + 1, F64(at))))
+    run = add_run(ann, project, new_run("A", [(7, 6)], [(7, 0), (7, 6), (7, 7)]))
+    expect corrected(ann, run) == "-6 5.5 12"
+
+    _ = set_seasons(ann, project, twelve_seasons)
+    expect corrected(ann, run) == "0 6 7"
+  })
+}
+
 // Its seasons' quantiles are then fewer than its training values.
 test "a long run is corrected even if most of its training values have no observations" {
   with_run_a((ann, project, _) => {

@@ -1,5 +1,7 @@
 import keys { FakeKeys }
+import server/db
 import server/scenarios
+import server/test_db
 import ./scenes {
   add_project, add_run, join, new_run, observe, push, request_key, script_with, with_server,
 }
@@ -65,5 +67,38 @@ test "a key loses its access when its creator does" {
     expect observe(script, project, [1]).status() == 401
     _ = scenes.set_role(ann, project, "bo", "owner")
     expect observe(script, project, [1]).status() == 401
+  })
+}
+
+test "a key's label has up to 200 characters" {
+  with_server(() => {
+    ann = join("ann")
+    project = add_project(ann)
+    expect request_key(ann, project, "ann", label: "é".repeat(200)).status() == 201
+    expect request_key(ann, project, "ann", label: "é".repeat(201)).status() == 400
+  })
+}
+
+test "a project holds 1,000 keys, whichever owners made them" {
+  with_server(() => {
+    (ann, bo) = (join("ann"), join("bo"))
+    project = add_project(ann)
+    _ = scenes.set_role(ann, project, "bo", "owner")
+    first = request_key(ann, project, "ann")
+    with db.Pool = db.new_pool(), db.Db = test_db.of_scene() {
+      _ = db.execute(db.unchecked("""
+        insert into st_key (id, sum, holder, maker, kind, seat, stamp, scopes, name, made)
+        select id || n, sum || int4send(n), holder, maker, kind, seat, stamp, scopes, name, made
+        from st_key, generate_series(1, 999) n
+        """))
+    }
+
+    for refused in [request_key(ann, project, "ann"), request_key(bo, project, "bo")] {
+      expect refused.status() == 409 and refused.text_at("code") == "too_many_keys"
+    }
+
+    expect request_key(ann, add_project(ann), "ann").status() == 201
+    expect ann.delete("{project}/keys/{first.text_at("id")}").status() == 204
+    expect [1, 2].map(_ => request_key(ann, project, "ann").status()) == [201, 409]
   })
 }
