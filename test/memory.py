@@ -1,13 +1,13 @@
-#!/usr/bin/env python3
+#!/usr/bin/env -S python3 -B
 """Sends several of the largest pushes at once to a built server that has 1 GB of memory."""
-import sys
 import time
 
-sys.dont_write_bytecode = True
-from held import BUSY, encoded, in_background, large_push, locked, run_of, series, server, wait_until_held
+from bodies import MAX_VALUES, encoded, large_push, new_run, series_in
+from client import BUSY, in_background, server
+from locks import locked, wait_until_held
 
 BODIES = [large_push(f"M{n}") for n in range(4)]
-LONGEST_SERIES = encoded(series(1990, [280 + n / 7 % 20 for n in range(200_000)]))
+LONGEST_SERIES = encoded(series_in(1990, [280 + n / 7 % 20 for n in range(MAX_VALUES)]))
 
 
 def check_saved_or_refused(owner, pushes):
@@ -15,12 +15,12 @@ def check_saved_or_refused(owner, pushes):
     for project, futures in pushes.items():
         outcomes = [future.result().outcome() for future in futures]
         assert set(outcomes) <= {201, BUSY}, outcomes
-        large = owner.call("GET", f"{project}/runs?filter=model!%3D%22first%22")["total"]
+        large = owner.count_runs(project, "model != 'first'")
         assert large == 75 * outcomes.count(201), (large, outcomes)
 
 
 def check_idle_projects(ann, count):
-    pushes = {ann.add_empty_project(): [] for _ in range(count)}
+    pushes = {ann.add_project(): [] for _ in range(count)}
     for project, futures in pushes.items():
         futures.append(in_background(ann.send, "POST", f"{project}/runs", BODIES[0]))
     check_saved_or_refused(ann, pushes)
@@ -28,18 +28,17 @@ def check_idle_projects(ann, count):
     refused = [project for project, [future] in pushes.items() if future.result().status != 201]
     assert len(refused) <= count - 2
     for project in refused[:6]:
-        ann.call("POST", f"{project}/runs", BODIES[0])
+        ann.push(project, BODIES[0])
 
 
 def check_beside_held_projects(ann, bo, count, pushes_to_each):
     """Each is held by the longest observations, whose body stays in memory too."""
-    held = dict(ann.add_project() for _ in range(count))
+    held = dict(ann.add_project_with_run() for _ in range(count))
     for run in held.values():
         ann.corrected_values(run)
-    baltic = bo.add_empty_project()
-    bo.call("PUT", f"{baltic}/observations/pr", series(1990, [8, 21, 40]))
-    long_run = {**run_of("first", [10, 20, 30], [15] * 100_000), "variable": "pr"}
-    download = f"{baltic}/runs/" + bo.call("POST", f"{baltic}/runs", {"runs": [long_run]})["ids"][0]
+    baltic = bo.add_project()
+    bo.call("PUT", f"{baltic}/observations/pr", series_in(1990, [8, 21, 40]))
+    [download] = bo.push(baltic, {"runs": [new_run("first", [10, 20, 30], [15] * 100_000, "pr")]})
     bo.corrected_values(download)
 
     with locked(held.values()):
@@ -61,8 +60,8 @@ def check_beside_held_projects(ann, bo, count, pushes_to_each):
         ann.call("DELETE", project)
 
 
-with server(STET_MEMORY="1G") as guest:
-    ann, bo = (guest.sign_in("/join", name) for name in ["ann", "bo"])
+with server(timeout=120, STET_MEMORY="1G") as guest:
+    ann, bo = (guest.join(name) for name in ["ann", "bo"])
     for count in [8, 20]:
         check_idle_projects(ann, count)
     for count, pushes_to_each in [(1, 4), (3, 4), (12, 1)]:

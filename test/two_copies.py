@@ -1,12 +1,12 @@
-#!/usr/bin/env python3
+#!/usr/bin/env -S python3 -B
 """Holds projects through one copy of the built server, and writes to them through another."""
-import sys
 import time
 
-sys.dont_write_bytecode = True
-from held import BUSY, TWELVE_SEASONS, in_background, locked, series, server, small_push, wait_until_held
+from bodies import TWELVE_SEASONS, series_in, small_push
+from client import BUSY, id_of, in_background, server
+from locks import locked, wait_until_held
 
-NEW_OBSERVATIONS = series(1990, [9, 22, 41])
+NEW_OBSERVATIONS = series_in(1990, [9, 22, 41])
 
 
 def choose_seasons(client, project):
@@ -16,10 +16,10 @@ def choose_seasons(client, project):
 
 def writes_to(project, run, original):
     return [
-        ("PUT", f"{project}/observations/tas", series(1990, [1, 2, 3])),
+        ("PUT", f"{project}/observations/tas", series_in(1990, [1, 2, 3])),
         ("PUT", f"{project}/observations/tas/seasons", {"seasons": [[1], list(range(2, 13))]}),
         ("POST", f"{project}/runs", small_push("new")),
-        ("POST", f"{project}/runs/copy", {"run": original}),
+        ("POST", f"{project}/runs/copy", {"run": id_of(original)}),
         ("DELETE", run),
         ("POST", f"{project}/members", {"name": "cy", "role": "viewer"}),
         ("DELETE", project),
@@ -27,12 +27,12 @@ def writes_to(project, run, original):
 
 
 with server() as first, server(copy=1) as second:
-    ann, _ = (first.sign_in("/join", name) for name in ["ann", "cy"])
-    idle = ann.add_empty_project()
-    [original] = ann.call("POST", f"{idle}/runs", small_push("original"))["ids"]
+    ann, _ = (first.join(name) for name in ["ann", "cy"])
+    idle = ann.add_project()
+    [original] = ann.push(idle, small_push("original"))
 
     # Each write has a project to itself, under each kind of change. Each copy holds half of them.
-    held = [(*ann.add_project(), by_seasons, n) for by_seasons in [True, False] for n in range(7)]
+    held = [(*ann.add_project_with_run(), by_seasons, n) for by_seasons in [True, False] for n in range(7)]
     for _, run, *_ in held:
         assert ann.corrected_values(run) == [14.5, 45]
 
@@ -52,7 +52,7 @@ with server() as first, server(copy=1) as second:
         writes.append(in_background(choose_seasons, ann.at(second), held[2][0]))  # as a script's retry
         time.sleep(0.5)
         for client in [ann, ann.at(second)]:
-            assert client.call("POST", f"{idle}/runs", small_push(str(client.port)))
+            assert client.push(idle, small_push(str(client.port)))
         assert not any(write.done() for write in writes), "a push to an idle project had to wait"
 
         for write in writes:
