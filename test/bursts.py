@@ -1,8 +1,5 @@
-#!/usr/bin/env python3
-"""Sends each of crowds.py's crowds all at once, with another project's requests among it."""
-import sys
+#!/usr/bin/env -S python3 -B
+"""Sends a held project a crowd of each kind of write all at once, with another project's among it."""
+from crowding import check_each_kind
 
-sys.dont_write_bytecode = True
-import crowds
-
-crowds.check_each_kind(is_paced=False)
+check_each_kind(is_paced=False)

@@ -1,87 +1,20 @@
-#!/usr/bin/env python3
+#!/usr/bin/env -S python3 -B
 """Sends the largest series, batch and project through the built server, and checks the results."""
 import bisect
 import csv
 import functools
-import json
 import math
-import os
 import random
-import subprocess
-import time
-import urllib.error
-import urllib.parse
-import urllib.request
 from collections import Counter
 from decimal import Decimal
 from fractions import Fraction
 
-MAX_BODY = 32 << 20
-MAX_VALUES = 200_000
-token = ""
+from bodies import MAX_BODY, MAX_VALUES, TWELVE_SEASONS, encoded, rain_run, rainfall, scattered_from
+from client import id_of, server, wait_for
 
 
-def call(method, path, body=None, status=200):
-    data = None if body is None else json.dumps(body, separators=(",", ":")).encode()
-    headers = {"content-type": "application/json"}
-    if token:
-        headers["authorization"] = f"Bearer {token}"
-    request = urllib.request.Request(os.environ["URL"] + path, data, headers, method=method)
-    try:
-        reply = urllib.request.urlopen(request, timeout=60)
-    except urllib.error.HTTPError as refusal:
-        reply = refusal
-    text = reply.read().decode()
-    assert reply.status == status, (method, path, reply.status, text[:300])
-    return json.loads(text) if "json" in reply.headers.get("content-type", "") else text
-
-
-def wait_for(is_done):
-    deadline = time.monotonic() + 120
-    while not is_done():
-        assert time.monotonic() < deadline, "timed out"
-        time.sleep(0.1)
-
-
-def is_up():
-    try:
-        call("GET", "/healthz")
-        return True
-    except urllib.error.URLError:
-        return False
-
-
-def add_project():
-    body = {"name": "Alps", "training_years": {"first": 1981, "last": 2010}}
-    return "/projects/" + call("POST", "/projects", body, 201)["id"]
-
-
-def series(first_year, values):
-    """Dates the values at random, in 30 years of a 360-day calendar."""
-    days = (random.randrange(30 * 360) for _ in values)
-    dates = [f"{first_year + day // 360}-{day // 30 % 12 + 1:02}-{day % 30 + 1:02}" for day in days]
-    return {"dates": dates, "values": values}
-
-
-def run(model, training, future):
-    return {
-        "model": model, "scenario": "ssp245", "variable": "pr",
-        "period": {"first": 2041, "last": 2070},
-        "training": series(1981, training), "future": series(2041, future),
-    }
-
-
-def rainfall(wet_share, mean):
-    wet = lambda: round(random.expovariate(1 / mean), 2)
-    return [wet() if random.random() < wet_share else 0 for _ in range(MAX_VALUES)]
-
-
-def count(project, condition):
-    return call("GET", f"{project}/runs?filter={urllib.parse.quote(condition)}")["total"]
-
-
-def download(project, id):
-    rows = csv.DictReader(call("GET", f"{project}/runs/{id}/corrected.csv").splitlines())
+def download(ann, run):
+    rows = csv.DictReader(ann.call("GET", f"{run}/corrected.csv").splitlines())
     return [(row["date"], Decimal(row["raw"]), Decimal(row["corrected"])) for row in rows]
 
 
@@ -111,19 +44,19 @@ def plain_correction(model, observed, value):
     return rounded_down(observed[above - 1] + part * (observed[above] - observed[above - 1]))
 
 
-def check_largest_batch():
-    project = add_project()
+def check_largest_batch(ann):
+    project = ann.add_project()
     observed, training = rainfall(0.4, 8), rainfall(0.7, 3)
     future = rainfall(0.7, 5)[2:] + [-1e9, 1e9]
-    call("PUT", f"{project}/observations/pr", series(1981, observed), 204)
+    ann.call("PUT", f"{project}/observations/pr", scattered_from(1981, observed))
 
-    runs = [run(f"M{n}", random.sample(training, MAX_VALUES), future) for n in range(4)]
-    runs.append(run("filler", training, future[:150_000]))
-    assert 0.95 * MAX_BODY < len(json.dumps(runs, separators=(",", ":"))) < MAX_BODY
-    ids = call("POST", f"{project}/runs", {"runs": runs}, 201)["ids"]
-    wait_for(lambda: count(project, "status = 'corrected'") == len(runs))
+    runs = [rain_run(f"M{n}", random.sample(training, MAX_VALUES), future) for n in range(4)]
+    runs.append(rain_run("filler", training, future[:150_000]))
+    assert 0.95 * MAX_BODY < len(encoded(runs)) < MAX_BODY
+    paths = ann.push(project, {"runs": runs})
+    wait_for("corrections", lambda: ann.count_runs(project, "status = 'corrected'") == len(runs))
 
-    sheets = [download(project, id) for id in ids[:2]]
+    sheets = [download(ann, path) for path in paths[:2]]
     for sent, sheet in zip(runs, sheets):
         assert [date for date, _, _ in sheet] == sent["future"]["dates"], "a date left its value"
     pairs, reordered = ([(raw, corrected) for _, raw, corrected in sheet] for sheet in sheets)
@@ -131,7 +64,7 @@ def check_largest_batch():
     assert [float(raw) for raw, _ in pairs] == future
 
     quantiles = [list(plain_quantiles(samples, len(training))) for samples in (training, observed)]
-    mapping = call("GET", f"{project}/runs/{ids[0]}/mapping")
+    mapping = ann.call("GET", f"{paths[0]}/mapping")
     for side, expected in zip(["model", "observed"], quantiles):
         assert mapping[side] == [float(quantile) for quantile in expected], side
     for raw, corrected in set(pairs):
@@ -155,21 +88,21 @@ def plain_mean(values):
     return rounded_down(total / len(values))
 
 
-def check_largest_seasons():
-    project = add_project()
-    observed = series(1981, rainfall(0.4, 8))
-    sent = run("M", rainfall(0.7, 3), [-1e9, 1e9] + rainfall(0.7, 5)[2:])
-    call("PUT", f"{project}/observations/pr", observed, 204)
-    [id] = call("POST", f"{project}/runs", {"runs": [sent]}, 201)["ids"]
+def check_largest_seasons(ann):
+    project = ann.add_project()
+    observed = scattered_from(1981, rainfall(0.4, 8))
+    sent = rain_run("M", rainfall(0.7, 3), [-1e9, 1e9] + rainfall(0.7, 5)[2:])
+    ann.call("PUT", f"{project}/observations/pr", observed)
+    [run] = ann.push(project, {"runs": [sent]})
     seasons = [[1, 2, 12], [3], [4, 10], [5, 6, 7, 8, 9], [11]]
-    call("PUT", f"{project}/observations/pr/seasons", {"seasons": seasons[::-1]}, 204)
-    wait_for(lambda: count(project, "status = 'corrected'") == 1)
+    ann.call("PUT", f"{project}/observations/pr/seasons", {"seasons": seasons[::-1]})
+    wait_for("corrections", lambda: ann.count_runs(project, "status = 'corrected'") == 1)
 
-    sheet = download(project, id)
+    sheet = download(ann, run)
     assert [(date, float(raw)) for date, raw, _ in sheet] == list(zip(*sent["future"].values()))
-    mappings = call("GET", f"{project}/runs/{id}/mapping")["seasons"]
+    mappings = ann.call("GET", f"{run}/mapping")["seasons"]
     assert [mapping["months"] for mapping in mappings] == seasons
-    _, *report = csv.reader(call("GET", f"{project}/runs/{id}/monthly.csv").splitlines())
+    _, *report = csv.reader(ann.call("GET", f"{run}/monthly.csv").splitlines())
 
     for months, mapping in zip(seasons, mappings):
         sides = [dated_in(months, **samples) for samples in (sent["training"], observed)]
@@ -189,45 +122,33 @@ def check_largest_seasons():
             assert list(map(Fraction, report[month - 1])) == [month, *map(plain_mean, columns)], month
 
 
-def check_one_too_many():
-    project = add_project()
-    call("PUT", f"{project}/observations/pr", series(1981, [1] * (MAX_VALUES + 1)), 400)
-    call("POST", f"{project}/runs", {"runs": [run(f"M{n}", [1], [1]) for n in range(1001)]}, 400)
+def check_one_too_many(ann):
+    project = ann.add_project()
+    ann.call("PUT", f"{project}/observations/pr", scattered_from(1981, [1] * (MAX_VALUES + 1)), 400)
+    ann.call("POST", f"{project}/runs", {"runs": [rain_run(f"M{n}", [1], [1]) for n in range(1001)]}, 400)
 
 
-def check_fullest_project():
-    project = add_project()
+def check_fullest_project(ann):
+    project = ann.add_project()
     for batch in range(10):
-        runs = [run(f"M{batch}-{n}", [1, 2], [3]) for n in range(1000)]
-        call("POST", f"{project}/runs", {"runs": runs}, 201)
-    refusal = call("POST", f"{project}/runs", {"runs": [run("extra", [1], [1])]}, 409)
+        runs = [rain_run(f"M{batch}-{n}", [1, 2], [3]) for n in range(1000)]
+        ann.push(project, {"runs": runs})
+    refusal = ann.call("POST", f"{project}/runs", {"runs": [rain_run("extra", [1], [1])]}, 409)
     assert refusal["code"] == "too_many_runs"
-    [extra] = call("POST", f"{add_project()}/runs", {"runs": [run("extra", [1], [1])]}, 201)["ids"]
-    assert call("POST", f"{project}/runs/copy", {"run": extra}, 409)["code"] == "too_many_runs"
-    assert count(project, "true") == 10_000
+    [extra] = ann.push(ann.add_project(), {"runs": [rain_run("extra", [1], [1])]})
+    assert ann.call("POST", f"{project}/runs/copy", {"run": id_of(extra)}, 409)["code"] == "too_many_runs"
+    assert ann.count_runs(project, "true") == 10_000
 
     # Its seasons can be changed, and it can be deleted, while its runs are being corrected.
-    call("PUT", f"{project}/observations/pr", series(1981, [2, 3]), 204)
-    wait_for(lambda: count(project, "status = 'corrected'") >= 100)
-    seasons = [[month] for month in range(1, 13)]
-    call("PUT", f"{project}/observations/pr/seasons", {"seasons": seasons}, 204)
-    wait_for(lambda: count(project, "status = 'uncovered'") >= 100)
-    call("DELETE", project, status=204)
+    ann.call("PUT", f"{project}/observations/pr", scattered_from(1981, [2, 3]))
+    wait_for("corrections", lambda: ann.count_runs(project, "status = 'corrected'") >= 100)
+    ann.call("PUT", f"{project}/observations/pr/seasons", TWELVE_SEASONS)
+    wait_for("uncovered runs", lambda: ann.count_runs(project, "status = 'uncovered'") >= 100)
+    ann.call("DELETE", project)
 
 
-def run_checks(*checks):
-    global token
-    random.seed(1)
-    server = subprocess.Popen([os.environ["PROGRAM"]])
-    try:
-        wait_for(is_up)
-        token = call("POST", "/join", {"name": "ann", "password": "ann's long password"})["token"]
-        for check in checks:
-            check()
-    finally:
-        server.terminate()
-        server.wait()
-
-
-if __name__ == "__main__":
-    run_checks(check_largest_batch, check_largest_seasons, check_one_too_many, check_fullest_project)
+random.seed(1)
+with server() as guest:
+    owner = guest.join("ann")
+    for check in [check_largest_batch, check_largest_seasons, check_one_too_many, check_fullest_project]:
+        check(owner)
