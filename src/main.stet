@@ -23,7 +23,7 @@ import ./observations
 import ./projects
 import ./results
 import ./runs
-import ./turns
+import ./shares
 import ./upload_keys
 
 // A route only reaches the runs and observations of a project that its caller has been found to be
@@ -86,7 +86,7 @@ fn main() {
   system.private_file_modes()
   host = settings.host("HOST") else "127.0.0.1"
   port = settings.port("PORT") else 8080
-  usual_connections = settings.int("SQL_POOL", 1, 1_024 - turns.max_long_changes) else 16
+  usual_connections = settings.int("SQL_POOL", 1, 1_024 - shares.max_long_changes) else 16
   http_config = http.Config { max_body: 65_536 }
 
   // Check the settings first, since a migration can't be undone.
@@ -95,7 +95,7 @@ fn main() {
   account.reserve_hash_memory()
 
   var opened = db.open_from_settings(db.all_read_committed())
-  opened.set_max_connections(usual_connections + turns.max_long_changes)
+  opened.set_max_connections(usual_connections + shares.max_long_changes)
   opened.migrate<database.Migrations>()
 
   // The cores share their connections, so they have to share their queues.

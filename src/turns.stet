@@ -6,12 +6,12 @@
 // `http.Order`, where a few hundred waiting requests keep the server from starting others.
 import backoff
 import error
-import runtime
 import system
 import server/http { Request, Response, SignedIn }
 import server/slots
 import ./holds { Held }
 import ./lobby { Lobby }
+import ./shares
 
 // ## Limits
 
@@ -21,9 +21,6 @@ const longest_wait = 25s
 // The fullest project has some 60 GB of runs, and takes minutes to change. This is also the longest
 // that the library lets a transaction last.
 const long_change_time = 30m
-
-// Each keeps a connection until it ends, so a copy has this many more than it needs for all else.
-pub const max_long_changes = 12
 
 // For a route that queues. Naming a limit makes its requests long calls, which have thousands of
 // slots of their own, and so leave the few short ones to reads.
@@ -36,19 +33,6 @@ pub const long_change_options = http.Options { time_limit: longest_wait + long_c
 pub fn is_long_change(request: Request) -> Bool { request.time_limit_ms() >= long_change_time.ms() }
 
 pub fn idempotency_key(request: Request) -> Str? { request.header("idempotency-key") }
-
-fn long_calls() -> Int {
-  (http.capacity() else panic("the server is running")).max_long_running
-}
-
-// The server keeps a quarter of its memory for large bodies and replies, or else 512 MiB.
-fn room_for_bodies() -> Size {
-  memory = runtime.read(:memory_limit) else return 512 << 20
-  memory / 4
-}
-
-// A body of up to this size doesn't count toward that.
-const largest_small_body = 64 << 10
 
 // ## Writes
 
@@ -66,13 +50,15 @@ pub fn upload<T: Owned>(
   save: fn(T) -> Response fails error.Error | Held,
 ) -> Response {
   write = ProjectWrite(request, caller, project_id, "uploads to {project_id}", body_size)
-  with_room("bodies for {project_id}", body_size, 0s, () => {
+  share = shares.current()
+  with_memory("bodies for {project_id}", body_size, share.bytes_per_project, 0s, () => {
     if not write.waiter.may_wait() { fail busy() }
 
     // A parsed batch takes about as much memory again as its body, and more while it's being saved.
     // Observations take little, and would keep the room for minutes.
     parsed_size = if write.is_long { 0 } else { write.waiter.large_body_size }
-    with_room("parsed batches", parsed_size, write.waiter.time_left(), () => {
+    time_left = write.waiter.time_left()
+    with_memory("parsed batches", parsed_size, share.bytes_of_batches, time_left, () => {
       uploaded = parse()
       write.run(() => save(uploaded))
     })
@@ -88,7 +74,7 @@ pub fn change(request: Request, caller: SignedIn<Text>, project_id: Str, save: S
 pub fn personal(what: Str, caller: SignedIn<Text>, save: Save) -> Response {
   queue = "{what} by {caller.id}"
   waiter = Waiter([copy queue], body_size: 0)
-  with_place_in(queue, () => waiter.in_line(queue, () => waiter.keep_trying(queue, save)))
+  unless_full(queue, () => waiter.in_line(queue, () => waiter.keep_trying(queue, save)))
 }
 
 type ProjectWrite {
@@ -119,7 +105,7 @@ fn ProjectWrite.new(
 }
 
 fn ProjectWrite.run(self, save: Save) -> Response {
-  with_place_in(@queue, () => {
+  unless_full(@queue, () => {
     @wait_for_key()
     if @is_long { @as_long_change(() => @in_turn(save)) } else { @in_turn(save) }
   })
@@ -142,9 +128,10 @@ fn key_line(sender_id: Str, key: Str) -> Text { "repeats by {sender_id} of {key}
 fn ProjectWrite.as_long_change(self, write: Write) -> Response {
   @waiter.in_line(@long_line, () => {
     var stall = some(Lobby.stall(@long_line, Clock.monotonic()))
-    @waiter.in_line("long changes", at_a_time: max_long_changes, () => {
+    @waiter.in_line("long changes", at_a_time: shares.max_long_changes, () => {
       stall = none
-      with_room("bodies of long changes", @waiter.large_body_size, 0s, write)
+      share = shares.current().bytes_of_long_changes
+      with_memory("bodies of long changes", @waiter.large_body_size, share, 0s, write)
     })
   })
 }
@@ -164,16 +151,16 @@ fn busy() -> error.Error {
   error.with_retry_after(error.unavailable(code: "project_busy"), 5s)
 }
 
-// A queue may fill a quarter of the long calls' slots, so a project's two leave half for the rest.
-fn with_place_in(queue: Str, write: Write) -> Response {
-  places = slots.Limit { name: "places", max_per_key: long_calls().ceil_div(4) }
-  slots.try_run(places, queue, write) else fail busy()
+// Counts the write toward this queue's length until it ends, and refuses it if that's too long.
+fn unless_full(queue: Str, write: Write) -> Response {
+  limit = slots.Limit { name: "queue lengths", max_per_key: shares.current().writes_per_queue }
+  slots.try_run(limit, queue, write) else fail busy()
 }
 
-// The bodies of each `kind` may take half of the room for all.
-fn with_room(kind: Str, body_size: Size, wait: Duration, write: Write) -> Response {
-  if body_size == 0 { return write() }
-  slots.run_when_free_by_size(kind, body_size, room_for_bodies() / 2, wait, write) else fail busy()
+// Counts `bytes` toward the share that has this name, until the write ends.
+fn with_memory(name: Str, bytes: Size, share: Size, wait: Duration, write: Write) -> Response {
+  if bytes == 0 { return write() }
+  slots.run_when_free_by_size(name, bytes, share, wait, write) else fail busy()
 }
 
 // A write that has yet to begin. `lines` has those ahead of it that may stall.
@@ -187,7 +174,7 @@ type Waiter {
 fn Waiter.new(take lines: List<Text>, body_size: Size) -> Waiter {
   Waiter {
     lines,
-    large_body_size: if body_size > largest_small_body { body_size } else { 0 },
+    large_body_size: shares.large_body_size(body_size),
     gives_up_at: Clock.monotonic() + longest_wait,
     ticket: Lobby.new_ticket(),
   }
@@ -196,8 +183,7 @@ fn Waiter.new(take lines: List<Text>, body_size: Size) -> Waiter {
 fn Waiter.time_left(self) -> Duration { max(@gives_up_at - Clock.monotonic(), 0s) }
 
 fn Waiter.may_wait(self) -> Bool {
-  limits = lobby.Limits { places: long_calls() / 2, bytes: room_for_bodies() / 4 }
-  Lobby.may_wait(@ticket.id, @lines, @large_body_size, limits, Clock.monotonic())
+  Lobby.may_wait(@ticket.id, @lines, @large_body_size, shares.current().lobby, Clock.monotonic())
 }
 
 // The library asks how many may run at a time every second or so, and none ends the wait.
