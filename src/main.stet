@@ -99,7 +99,7 @@ fn main() {
   opened.migrate<database.Migrations>()
 
   // The cores share their connections, so they have to share their queues.
-  with slots.Slots = slots.SlotTable.new(), lobby.Lobby = lobby.Room.new() {
+  with slots.Slots = slots.SlotTable.new(), lobby.Lobby = lobby.Occupancy.new() {
     cores.each(config.core_count(port), _ => {
       with Db = opened, session.Sessions = session_sql.in_db() {
         http.serve(host, port, http_config, accounts.identify, http.json_errors, add_routes)

@@ -1,9 +1,27 @@
-// A project's writes take turns by a lock in the database, and each one that waits for that holds a
-// connection. So they queue here first, or one busy project could take every other's connections.
+// How a write waits for its project.
 //
-// Join a project's queue once the caller has been admitted and the body has been read, so that
-// neither a stranger nor a slow sender holds up the rest. Join it in the handler, and not in an
-// `http.Order`, where a few hundred waiting requests keep the server from starting others.
+// A project's writes are saved one at a time, under a lock in the database, and each one that waits
+// for that keeps a connection. So they wait here first, or one busy project could take them all.
+// A write waits in a queue until its turn, and then keeps that turn until it ends.
+//
+// Once its caller has been admitted and its body has arrived, a write takes this path:
+// 1. An upload takes memory for its body, and is then parsed (`upload`).
+// 2. It's refused if the project has too many uploads, or too many other changes (`unless_full`).
+// 3. It waits until no long change has its idempotency key (`wait_for_key`).
+// 4. A long change waits for one of the connections that are kept for those (`as_long_change`).
+// 5. It waits for its turn among its own kind, and then at the project (`in_project_turn`).
+// 6. Its transaction begins at the project's gate, in src/holds.stet. The queues are only this
+//    copy's, so another's long change may have shut that. It then tries again (`keep_trying`).
+//
+// In steps 3 to 6, a queue stalls while the write whose turn it is waits for a long change, or is
+// one. Each write behind it then needs a place in src/lobby.stet, which all projects share.
+//
+// A write gets 503 `project_busy` if it would exceed one of the limits in src/shares.stet, or once
+// its waits add up to `longest_wait`.
+//
+// Begin this path no sooner, or a stranger or a slow sender could hold up the rest. Begin it in the
+// handler, and not in an `http.Order`, where a few hundred waiting requests keep the server from
+// starting others.
 import backoff
 import error
 import system
@@ -13,7 +31,7 @@ import ./holds { Held }
 import ./lobby { Lobby }
 import ./shares
 
-// ## Limits
+// ## Routes
 
 // All of a write's waits together may take this long.
 const longest_wait = 25s
@@ -36,11 +54,13 @@ pub fn idempotency_key(request: Request) -> Str? { request.header("idempotency-k
 
 // ## Writes
 
-// It fails with Held if it can't begin yet, and is then called again.
+// The rest of a write's path.
+type Write = fn() -> Response fails error.Error
+
+// Its transaction, which fails with Held if it can't begin yet, and is then called again.
 type Save = fn() -> Response fails error.Error | Held
 
 // A project's uploads share a queue, whichever keys they came with.
-// A body is only parsed once there's room for it.
 pub fn upload<T: Owned>(
   request: Request,
   caller: SignedIn<Text>,
@@ -52,10 +72,10 @@ pub fn upload<T: Owned>(
   write = ProjectWrite(request, caller, project_id, "uploads to {project_id}", body_size)
   share = shares.current()
   with_memory("bodies for {project_id}", body_size, share.bytes_per_project, 0s, () => {
-    if not write.waiter.may_wait() { fail busy() }
+    if not write.waiter.may_wait() { fail busy() }  // before the work of parsing it
 
     // A parsed batch takes about as much memory again as its body, and more while it's being saved.
-    // Observations take little, and would keep the room for minutes.
+    // Observations take little, and would keep the memory for minutes.
     parsed_size = if write.is_long { 0 } else { write.waiter.large_body_size }
     time_left = write.waiter.time_left()
     with_memory("parsed batches", parsed_size, share.bytes_of_batches, time_left, () => {
@@ -74,16 +94,16 @@ pub fn change(request: Request, caller: SignedIn<Text>, project_id: Str, save: S
 pub fn personal(what: Str, caller: SignedIn<Text>, save: Save) -> Response {
   queue = "{what} by {caller.id}"
   waiter = Waiter([copy queue], body_size: 0)
-  unless_full(queue, () => waiter.in_line(queue, () => waiter.keep_trying(queue, save)))
+  unless_full(queue, () => waiter.in_turn(queue, () => waiter.keep_trying(queue, save)))
 }
 
 type ProjectWrite {
   is_long: Bool,
   sender_id: Text,
-  key: Text?,
-  queue: Text,
-  turn: Text,       // The line in which the fronts of the project's two queues take turns.
-  long_line: Text,  // The one in which its long changes wait for a connection.
+  idempotency_key: Text?,
+  long_queue: Text,     // for the project's long changes
+  kind_queue: Text,     // for its uploads, or else for its other changes
+  project_queue: Text,  // for the one write of each kind whose turn it is
   waiter: Waiter,
 }
 
@@ -91,61 +111,67 @@ fn ProjectWrite.new(
   request: Request,
   caller: SignedIn<Text>,
   project_id: Str,
-  take queue: Text,
+  take kind_queue: Text,
   body_size: Size,
 ) -> ProjectWrite {
-  is_long = is_long_change(request)
-  (turn, long_line) = ("turn at {project_id}", "long changes to {project_id}")
-  key = idempotency_key(request)
-  var lines: List<Text> = [turn]
-  if is_long { lines.push(long_line) }
-  if key is some(sent) { lines.push(key_line(caller.id, sent)) }
-  waiter = Waiter(lines, body_size)
-  ProjectWrite { is_long, sender_id: caller.id, key, queue, turn, long_line, waiter }
+  (is_long, key) = (is_long_change(request), idempotency_key(request))
+  (long_queue, project_queue) = ("long changes to {project_id}", "writes to {project_id}")
+
+  var may_stall: List<Text> = [project_queue]
+  if is_long { may_stall.push(long_queue) }
+  if key is some(sent) { may_stall.push(key_queue(caller.id, sent)) }
+
+  ProjectWrite {
+    is_long,
+    sender_id: caller.id,
+    idempotency_key: key,
+    long_queue,
+    kind_queue,
+    project_queue,
+    waiter: Waiter(may_stall, body_size),
+  }
 }
 
 fn ProjectWrite.run(self, save: Save) -> Response {
-  unless_full(@queue, () => {
+  unless_full(@kind_queue, () => {
     @wait_for_key()
-    if @is_long { @as_long_change(() => @in_turn(save)) } else { @in_turn(save) }
+    if @is_long { @as_long_change(() => @in_project_turn(save)) } else { @in_project_turn(save) }
   })
 }
 
 // The library would have this wait for a long change that has the same key, in whichever project,
-// while it kept this one's turn.
+// while it kept its turn at this one.
 fn ProjectWrite.wait_for_key(self) {
-  key = @key else return
-  line = key_line(@sender_id, key)
-  @waiter.in_line(
-    line,
-    () => @waiter.keep_trying(line, () => holds.check_key_is_free(@sender_id, key)),
-  )
+  key = @idempotency_key else return
+  queue = key_queue(@sender_id, key)
+  @waiter.in_turn(queue, () => {
+    @waiter.keep_trying(queue, () => holds.check_key_is_free(@sender_id, key))
+  })
 }
 
-fn key_line(sender_id: Str, key: Str) -> Text { "repeats by {sender_id} of {key}" }
+fn key_queue(sender_id: Str, key: Str) -> Text { "repeats by {sender_id} of {key}" }
 
 // A project asks for one of the few connections at a time, and its other writes go on meanwhile.
 fn ProjectWrite.as_long_change(self, write: Write) -> Response {
-  @waiter.in_line(@long_line, () => {
-    var stall = some(Lobby.stall(@long_line, Clock.monotonic()))
-    @waiter.in_line("long changes", at_a_time: shares.max_long_changes, () => {
-      stall = none
+  @waiter.in_turn(@long_queue, () => {
+    var stall = some(Lobby.stall(@long_queue, Clock.monotonic()))
+    @waiter.in_turn("long changes", at_a_time: shares.max_long_changes, () => {
+      stall = none  // It has a connection now. Dropping the stall ends it.
       share = shares.current().bytes_of_long_changes
       with_memory("bodies of long changes", @waiter.large_body_size, share, 0s, write)
     })
   })
 }
 
-fn ProjectWrite.in_turn(self, save: Save) -> Response {
-  @waiter.in_line(@queue, () => @waiter.in_line(@turn, () => {
-    _stall = if @is_long { some(Lobby.stall(@turn, Clock.monotonic())) } else { none }
-    @waiter.keep_trying(@turn, save)
+fn ProjectWrite.in_project_turn(self, save: Save) -> Response {
+  @waiter.in_turn(@kind_queue, () => @waiter.in_turn(@project_queue, () => {
+    // A long change stalls the queue until this is dropped, at the end of its turn.
+    _stall = if @is_long { some(Lobby.stall(@project_queue, Clock.monotonic())) } else { none }
+    @waiter.keep_trying(@project_queue, save)
   }))
 }
 
 // ## Waiting
-
-type Write = fn() -> Response fails error.Error
 
 fn busy() -> error.Error {
   error.with_retry_after(error.unavailable(code: "project_busy"), 5s)
@@ -163,17 +189,17 @@ fn with_memory(name: Str, bytes: Size, share: Size, wait: Duration, write: Write
   slots.run_when_free_by_size(name, bytes, share, wait, write) else fail busy()
 }
 
-// A write that has yet to begin. `lines` has those ahead of it that may stall.
+// A write that has yet to begin.
 type Waiter {
-  lines: List<Text>,
+  queues: List<Text>,  // those on its path that may stall
   large_body_size: Size,
   gives_up_at: MonotonicTime,
-  ticket: lobby.Ticket,
+  ticket: lobby.Ticket,  // Dropping this gives up any place in the lobby.
 }
 
-fn Waiter.new(take lines: List<Text>, body_size: Size) -> Waiter {
+fn Waiter.new(take queues: List<Text>, body_size: Size) -> Waiter {
   Waiter {
-    lines,
+    queues,
     large_body_size: shares.large_body_size(body_size),
     gives_up_at: Clock.monotonic() + longest_wait,
     ticket: Lobby.new_ticket(),
@@ -183,27 +209,29 @@ fn Waiter.new(take lines: List<Text>, body_size: Size) -> Waiter {
 fn Waiter.time_left(self) -> Duration { max(@gives_up_at - Clock.monotonic(), 0s) }
 
 fn Waiter.may_wait(self) -> Bool {
-  Lobby.may_wait(@ticket.id, @lines, @large_body_size, shares.current().lobby, Clock.monotonic())
+  Lobby.may_wait(@ticket.id, @queues, @large_body_size, shares.current().lobby, Clock.monotonic())
 }
 
-// The library asks how many may run at a time every second or so, and none ends the wait.
-fn Waiter.in_line<R: Owned>(
+// Runs `write` once it's this one's turn in the queue. The library asks how many may run at a time
+// every second or so, and none ends the wait.
+fn Waiter.in_turn<R: Owned>(
   self,
-  line: Str,
+  queue: Str,
   at_a_time: Int = 1,
   write: fn() -> R fails error.Error,
 ) -> R {
-  slots.run_when_free(line, () => if @may_wait() { at_a_time } else { none }, @time_left(), write)
+  slots.run_when_free(queue, () => if @may_wait() { at_a_time } else { none }, @time_left(), write)
     else fail busy()
 }
 
-// Call this at the front of `line`.
-fn Waiter.keep_trying<R: Owned>(self, line: Str, save: fn() -> R fails error.Error | Held) -> R {
+// Calls `save` until it isn't Held, during a turn in this queue. The first refusal stalls the
+// queue, until this returns and so drops the stall.
+fn Waiter.keep_trying<R: Owned>(self, queue: Str, save: fn() -> R fails error.Error | Held) -> R {
   var pauses = backoff.Backoff(system.no_limit, first_delay: 10ms, max_delay: 250ms)
   var stall: lobby.Stall? = none
   loop {
     return save() catch Held(_) {
-      if stall is none { stall = Lobby.stall(line, Clock.monotonic()) }
+      if stall is none { stall = Lobby.stall(queue, Clock.monotonic()) }
       if @time_left() == 0s or not @may_wait() or not pauses.wait() { fail busy() }
       continue
     }
