@@ -13,12 +13,15 @@ limits src/main.stet
   only src/projects may use verbs.Verbs.change
   nobody may use verbs.Verbs.change_after, verbs.Verbs.change_then
 
+  // An upload has to wait for its turn before it locks its project.
+  only src/writes may use src/access.admit_upload
+
   // This waits in the database, where its sender's other writes would queue behind it.
   nobody may use members.log_out
 
   // An opt-out could reach a project's rows with no membership.
   only src/access may use api_keys_sql.tenant, members_sql.member_names
-  only src/access, src/upload_keys may use idempotency_sql.write
+  only src/writes, src/upload_keys may use idempotency_sql.write
   only src/corrections may use jobs_sql.run_due_as_owner
   only src/runs may use http.Response.any_repeat
   nobody may use db.unchecked, other opt-outs

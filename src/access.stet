@@ -8,7 +8,6 @@ import server/api_keys_sql
 import server/auth
 import server/db { Tx }
 import server/http { SignedIn }
-import server/idempotency_sql
 import server/marks
 import server/members_sql
 import server/owned
@@ -16,7 +15,6 @@ import server/row_ids
 import server/tables { Admits, OfTenant }
 import server/verbs
 import ./holds
-import ./turns
 
 // ## Callers
 
@@ -27,7 +25,34 @@ pub Role is Row
 data Membership is Row { role: Role }
 type Seats = tables.Seats<Membership>
 
-data InProject { project: Text }
+// A role includes those before it.
+fn Role.includes(self, other: Role) -> Bool { Int(self) >= Int(other) }
+
+fn check_role(role: Role, least: Role) {
+  if not role.includes(least) { fail error.forbidden() }
+}
+
+// A caller's `checks` name the roles that it refuses, so that `stet review` notices if a route lets
+// one more in.
+pub fn checks_for(least: Role) -> List<Str> {
+  ["member"] + Role.all.filter(role => not role.includes(least)).map(role => role.name)
+}
+
+pub data InProject { project: Text }
+
+// A caller who has at least this role in the project. It shares its `admit` with `verbs.Caller`, so
+// a write that has waited can be admitted in its transaction, just as a route would admit it.
+pub trait ProjectCaller {
+  const least_role: Role
+  admit(take by: SignedIn<Text>, given: InProject, edit tx: Tx) -> Self
+    fails error.Error allowing marks.InTx
+}
+
+// Refuses whoever a ProjectCaller's `admit` would, in one statement and with no transaction.
+pub fn check_has_role(caller: SignedIn<Text>, project_id: Str, least: Role) {
+  (_, membership) = Seats.admit(caller.owner(), project_id)
+  check_role(membership.role, least)
+}
 
 // Fails with 404 unless the caller is in the project. In a change, it also locks the project.
 fn find_seat(edit tx: Tx, caller: SignedIn<Text>, project_id: Str) -> (owned.Tenant, Membership) {
@@ -47,8 +72,9 @@ spec fn stands_for(member: auth.Owner, caller: SignedIn<Text>) -> Bool {
 // admitting them also locks the project, so its writes take turns.
 pub check Member { caller: SignedIn<Text>, project: owned.Tenant, role: Role }
 
-pub Member is verbs.Caller<Text> {
-  checks = ["member"]
+pub Member is verbs.Caller<Text>, ProjectCaller {
+  least_role = :viewer
+  checks = checks_for(Member.least_role)
 
   fn admit(take by: SignedIn<Text>, given: InProject, edit tx: Tx) -> Member {
     (project, membership) = find_seat(edit tx, by, given.project)
@@ -61,20 +87,19 @@ pub spec fn Member.was_admitted(self) -> Bool {
   any find_seat(_, _, _) returned seat { seat.0.id == @project.id }
 }
 
-fn Member.check_is_owner(self) {
-  if @role is not :owner { fail error.forbidden() }
-}
+fn Member.check_is_owner(self) { check_role(@role, :owner) }
 
 // Someone who may change the project's runs and observations. If they're admitted in a change, the
 // project is locked until it commits.
 pub check Uploader { caller: SignedIn<Text>, project: owned.Tenant }
 
-pub Uploader is verbs.Caller<Text> {
-  checks = ["member", "viewer"]
+pub Uploader is verbs.Caller<Text>, ProjectCaller {
+  least_role = :editor
+  checks = checks_for(Uploader.least_role)
 
   fn admit(take by: SignedIn<Text>, given: InProject, edit tx: Tx) -> Uploader {
     (project, membership) = find_seat(edit tx, by, given.project)
-    membership.check_may_upload()
+    check_role(membership.role, Uploader.least_role)
     Uploader { caller: by, project }
   }
 }
@@ -99,124 +124,38 @@ pub spec fn Uploader.holds_lock(self) -> Bool {
   by_admission or by_hand
 }
 
-fn Membership.check_may_upload(self) {
-  if @role is :viewer { fail error.forbidden() }
-}
-
 pub const upload_scope: Str = "upload"
 
-// Admits an Uploader on a route that also accepts keys, and gives `save` the body in a transaction.
-// A key's project can't be looked up in one, but each statement checks the membership again.
-pub fn upload<T: http.Input + Copy + Owned>(
-  caller: SignedIn<Text>,
-  request: http.Request,
-  project_id: Str,
-  body: http.Later<T>,
-  body_size: Size,
-  save: pure fn(Uploader, edit Tx, T) -> http.Response fails error.Error allowing marks.InTx,
-) -> http.Response {
+// A session or a key that may upload. It reaches no rows until it has locked the project.
+pub check UploadSender { caller: SignedIn<Text>, project: owned.Tenant }
+
+// A key's project can't be looked up in a transaction, but each statement checks the membership
+// again.
+pub fn admit_upload(caller: SignedIn<Text>, project_id: Str) -> UploadSender {
   (project, membership) = api_keys_sql.tenant<Membership>(caller, project_id, upload_scope)
-  membership.check_may_upload()
-  turns.upload(
-    request,
-    caller,
-    project.id,
-    body_size,
-    () => request.compute(() => body.read()),
-    uploaded => {
-      idempotency_sql.write(request, caller, tx => {
-        come_to_gate(edit tx, request, caller, project.id)
-        tx.lock(project)
-        save(Uploader { caller, project }, edit tx, uploaded)
-      })
-    },
-  )
+  check_role(membership.role, Uploader.least_role)
+  UploadSender { caller, project }
 }
 
-// Every change to a project does this before it takes the project's lock.
-fn come_to_gate(edit tx: Tx, request: http.Request, caller: SignedIn<Text>, project_id: Str) {
-  if turns.is_long_change(request) {
-    holds.shut_gate(edit tx, project_id, caller.id, turns.idempotency_key(request))
-  } else {
-    holds.pass_gate(edit tx, project_id)
-  }
+pub fn UploadSender.project_id(self) -> Str { @project.id }
+
+pub fn UploadSender.lock_project(self, edit tx: Tx) -> Uploader {
+  tx.lock(@project)
+  Uploader { caller: @caller, project: @project }
 }
 
 // An owner of the project, who may manage its upload keys.
 pub check KeyKeeper { pub readonly caller: SignedIn<Text>, pub readonly project: owned.Tenant }
 
-pub KeyKeeper is verbs.Caller<Text> {
-  checks = ["member", "viewer", "editor"]
+pub KeyKeeper is verbs.Caller<Text>, ProjectCaller {
+  least_role = :owner
+  checks = checks_for(KeyKeeper.least_role)
 
   fn admit(take by: SignedIn<Text>, given: InProject, edit tx: Tx) -> KeyKeeper {
     (project, membership) = find_seat(edit tx, by, given.project)
-    if membership.role is not :owner { fail error.forbidden() }
+    check_role(membership.role, KeyKeeper.least_role)
     KeyKeeper { caller: by, project }
   }
-}
-
-// ## Changes other than uploads
-
-// A kind of caller that can be admitted in a change.
-pub trait Changer: verbs.Caller<Text> {
-  admit_in_change(caller: SignedIn<Text>, project_id: Str, edit tx: Tx) -> Self
-    fails error.Error allowing marks.InTx
-}
-
-pub Member is Changer {
-  fn admit_in_change(caller: SignedIn<Text>, project_id: Str, edit tx: Tx) -> Member {
-    Member.admit(caller, InProject { project: project_id }, edit tx)
-  }
-}
-
-pub Uploader is Changer {
-  fn admit_in_change(caller: SignedIn<Text>, project_id: Str, edit tx: Tx) -> Uploader {
-    Uploader.admit(caller, InProject { project: project_id }, edit tx)
-  }
-}
-
-pub KeyKeeper is Changer {
-  fn admit_in_change(caller: SignedIn<Text>, project_id: Str, edit tx: Tx) -> KeyKeeper {
-    KeyKeeper.admit(caller, InProject { project: project_id }, edit tx)
-  }
-}
-
-// Someone who may queue to change the project as a C. Until it's their turn, they reach no rows.
-pub check Queuing<C> { caller: SignedIn<Text>, project_id: Text }
-
-pub Queuing<C: Changer> is verbs.Caller<Text> {
-  checks = C.checks
-
-  // This is one statement, as an upload's is, so it keeps up with sign-in. `admit` could only ask
-  // in a transaction, and a burst that waited for those would fill the slots that other projects
-  // need.
-  fn enter(by: SignedIn<Text>, request: http.Request) {
-    (_, membership) = Seats.admit(by.owner(), project_in(request))
-    if C.checks.has(membership.role.name) { fail error.forbidden() }
-  }
-
-  fn admit(take by: SignedIn<Text>, given: InProject, edit _tx: verbs.NoDatabase) -> Queuing<C> {
-    Queuing { caller: by, project_id: given.project }
-  }
-}
-
-// `enter` is given no inputs. The path has already been decoded.
-fn project_in(request: http.Request) -> Text {
-  request.path.split('/').get(2) else panic("the path begins with /projects/:project")
-}
-
-// Waits for the project's turn, and admits the caller in the transaction, which takes the lock. It
-// replies with 204.
-pub fn Queuing.change<C: Changer>(
-  self,
-  request: http.Request,
-  save: pure fn(C, edit Tx) fails error.Error allowing marks.InTx,
-) -> http.Response {
-  turns.change(request, @caller, @project_id, () => idempotency_sql.write(request, @caller, tx => {
-    come_to_gate(edit tx, request, @caller, @project_id)
-    save(C.admit_in_change(@caller, @project_id, edit tx), edit tx)
-    http.empty(204)
-  }))
 }
 
 // ## Projects

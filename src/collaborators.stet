@@ -6,8 +6,9 @@ import server/http { Request, Response }
 import server/members_sql
 import server/owned
 import server/verbs { Verbs }
-import ./access { Collaborator, Member, Queuing, Role }
+import ./access { Collaborator, Member, Role }
 import ./turns
+import ./writes { Queuing }
 
 pub fn add_routes(edit router: http.Router<Text>) {
   router.query("GET /projects/:project/members", list_collaborators)

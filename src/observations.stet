@@ -8,12 +8,13 @@ import server/http { Later, Request, Response, SignedIn }
 import server/owned
 import server/row
 import server/verbs { Verbs }
-import ./access { Member, Queuing, Uploader }
+import ./access { Member, Uploader }
 import ./corrections
 import ./projects
 import ./seasons { Seasons }
 import ./series { Series, Variable }
 import ./turns
+import ./writes { Queuing }
 
 pub fn add_routes(edit router: http.Router<Text>) {
   router.query("GET /projects/:project/observations", list_observations)
@@ -50,7 +51,7 @@ fn upload_observations(
   body: Later<Series>,
   sent: http.Body,
 ) -> Response {
-  access.upload(caller, request, project, body, sent.bytes.size, (uploader, tx, observed) => {
+  writes.upload(caller, request, project, body, sent.bytes.size, (uploader, tx, observed) => {
     replace_observations(uploader, edit tx, variable, observed)
     http.empty(204)
   })

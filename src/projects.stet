@@ -8,9 +8,10 @@ import server/owned
 import server/row
 import server/row_ids { Id }
 import server/verbs { Verbs }
-import ./access { Member, Projects, Queuing, Uploader }
+import ./access { Member, Projects, Uploader }
 import ./calendar { Years }
 import ./turns
+import ./writes { Queuing }
 
 pub fn add_routes(edit router: http.Router<Text>) {
   router.change("POST /projects", add_project)

@@ -7,12 +7,13 @@ import server/db { Tx }
 import server/http { Later, Request, Response, SignedIn }
 import server/row
 import server/verbs { Verbs }
-import ./access { Member, Queuing, Runs, Uploader }
+import ./access { Member, Runs, Uploader }
 import ./calendar { Day, Month, Years }
 import ./corrections { Status }
 import ./projects
 import ./series { Series, Variable }
 import ./turns
+import ./writes { Queuing }
 
 pub fn add_routes(edit router: http.Router<Text>) {
   router.query("GET /projects/:project/runs/:id", show_run)
@@ -49,7 +50,7 @@ fn push_runs(
   body: Later<Batch>,
   sent: http.Body,
 ) -> Response {
-  access.upload(caller, request, project, body, sent.bytes.size, (uploader, tx, batch) => {
+  writes.upload(caller, request, project, body, sent.bytes.size, (uploader, tx, batch) => {
     // A repeat is admitted too, and this reply has only ids, so it's safe to send again.
     http.json(201, json.encode(register(uploader, edit tx, batch))).any_repeat()
   })
@@ -95,7 +96,7 @@ fn copy_run(
   body: Later<CopyOf>,
   sent: http.Body,
 ) -> Response {
-  access.upload(caller, request, project, body, sent.bytes.size, (uploader, tx, wanted) => {
+  writes.upload(caller, request, project, body, sent.bytes.size, (uploader, tx, wanted) => {
     // A repeat only shows the copy's id, so its sender needn't still be able to see the original.
     http.json(201, json.encode(register_copy(uploader, edit tx, wanted.run))).any_repeat()
   })

@@ -11,9 +11,10 @@ import server/members
 import server/members_sql
 import server/owned
 import server/verbs { Verbs }
-import ./access { KeyKeeper, Queuing }
+import ./access { KeyKeeper }
 import ./database { accounts }
 import ./turns
+import ./writes { Queuing }
 
 pub fn add_routes(edit router: http.Router<Text>) {
   router.with(members.slow, group => group.write("POST /projects/:project/keys", add_key))
