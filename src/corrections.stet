@@ -23,11 +23,14 @@ pub type Status = awaiting_observations | pending | corrected | uncovered
 pub Status is Json
 pub Status is Row
 
-// Returns the status that a new run of this variable begins with.
-pub fn first_status(uploader: Uploader, edit tx: Tx, variable: Str) -> Status {
-  observations = uploader.observations()
-  found = tx.one<Text>("select variable from {observations} where variable = {variable}")
-  if found is none { :awaiting_observations } else { :pending }
+pub data FirstStatus is Row { status: Status }
+
+// Selects the status that a new run of this variable begins with.
+pub fn first_status(uploader: Uploader, variable: Str) -> sql.Rows<FirstStatus> {
+  """
+    select case when count(*) = 0 then 'awaiting_observations' else 'pending' end as status
+    from {uploader.observations()} where variable = {variable}
+    """
 }
 
 // Discards the corrections of this variable's runs, including any that are being worked out.

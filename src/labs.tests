@@ -1,4 +1,6 @@
 // Helpers for the tests of busy projects: a way to hold one, and every kind of write to it.
+import settings
+import system
 import server/db
 import server/scenarios { Reply, TestClient, wait }
 import server/test_db
@@ -22,7 +24,7 @@ pub fn hold_bulk(time: Duration) {
 
 // Like `hold_bulk`, but leaves the database as quick as ever, so that others' waits can be timed.
 pub fn hold_quietly(time: Duration, model: Str = "bulk") {
-  with db.Pool = db.new_pool(), db.Db = test_db.of_scene() {
+  with db.Pool = db.new_pool(), db.Db = read_committed_database() {
     db.transaction_no_retry(tx => {
       _ = tx.execute_and_count(db.unchecked("select 1 from run where model = {model} for update"))
       until = Clock.now() + time
@@ -32,6 +34,12 @@ pub fn hold_quietly(time: Duration, model: Str = "bulk") {
       }
     })
   }
+}
+
+// `test_db.of_scene` is serializable, so it would fail to lock a run that was just being corrected.
+fn read_committed_database() -> db.Database {
+  url = settings.parse_postgres(system.any_setting(test_db.url)) else panic("it's an address")
+  db.open(url, db.all_read_committed())
 }
 
 pub fn time_of(call: fn()) -> Duration {

@@ -1,7 +1,8 @@
-// Registering runs. A run never changes, so to replace one, delete it and push it again.
+// Registering runs, by a push or as a copy, and showing and deleting them. A run never changes, so
+// to replace one, delete it and push it again.
 import error
 import json { Json }
-import sql { Row }
+import sql { Row, Sql }
 import uuid { Uuid }
 import server/db { Tx }
 import server/http { Later, Request, Response, SignedIn }
@@ -10,6 +11,7 @@ import server/verbs { Verbs }
 import ./access { Member, Runs, Uploader }
 import ./calendar { Day, Month, Years }
 import ./corrections { Status }
+import ./mapping { Samples }
 import ./projects
 import ./series { Series, Variable }
 import ./turns
@@ -24,7 +26,59 @@ pub fn add_routes(edit router: http.Router<Text>) {
   })
 }
 
+// ## What pushes and copies share
+
 const max_runs_per_project = 10_000
+
+fn check_room(uploader: Uploader, edit tx: Tx, more_runs: Size) {
+  registered = row.required(tx.one<Int>("select count(*) from {uploader.runs()}"))
+  if registered > max_runs_per_project - more_runs { fail error.conflict(code: "too_many_runs") }
+}
+
+// A run is a duplicate if its project has one that's the same in all of these.
+data Identity is Row {
+  model: Text,
+  scenario: Text,
+  variable: Text,
+  realization: Text,
+  period: Years,
+}
+
+const identity_columns: Sql = "model, scenario, variable, realization, first_year, last_year"
+
+fn Identity.as_row(self) -> sql.Rows<Identity> {
+  """
+    select {@model} as model, {@scenario} as scenario, {@variable} as variable,
+      {@realization} as realization, {@period.first} as first_year, {@period.last} as last_year
+    """
+}
+
+data BothSeries is Row {
+  training_dates: List<Day>,
+  training_amounts: Samples,
+  future_dates: List<Day>,
+  future_amounts: Samples,
+}
+
+// Returns none if the run is a duplicate, or if `source` has no row. The columns go by position.
+fn insert_run(
+  uploader: Uploader,
+  edit tx: Tx,
+  run: Identity,
+  source: sql.Rows<BothSeries>,
+) -> Uuid? {
+  tx.execute_one<Uuid>("""
+    insert into {uploader.runs()} (
+      model, scenario, variable, realization, first_year, last_year, status,
+      training_dates, training_amounts, future_dates, future_amounts)
+    select * from {run.as_row()} named, {corrections.first_status(uploader, run.variable)} begun,
+      {source} source
+    on conflict (project, {identity_columns}) do nothing
+    returning id
+    """)
+}
+
+// ## Pushes
 
 type Label = Text where 1 <= it.size <= 100
 
@@ -36,6 +90,25 @@ data NewRun is Json {
   period: Years,
   training: Series,
   future: Series,
+}
+
+fn NewRun.identity(self) -> Identity {
+  Identity {
+    model: @model,
+    scenario: @scenario,
+    variable: @variable,
+    realization: @realization,
+    period: @period,
+  }
+}
+
+fn NewRun.both_series(self) -> sql.Rows<BothSeries> {
+  """
+    select {@training.dates}::text[] as training_dates,
+      {@training.amounts()}::numeric[] as training_amounts,
+      {@future.dates}::text[] as future_dates,
+      {@future.amounts()}::numeric[] as future_amounts
+    """
 }
 
 type NewRuns = List<NewRun> where 1 <= it.size <= 1_000
@@ -68,7 +141,7 @@ fn register(uploader: Uploader, edit tx: Tx, batch: Batch) -> Pushed {
 
   var ids = List<Uuid>()
   for at, new in batch.runs {
-    id = insert_run(uploader, edit tx, new)
+    id = insert_run(uploader, edit tx, new.identity(), new.both_series())
       else fail error.conflict("runs[{at}] is already registered", code: "duplicate_run")
     ids.push(id)
   }
@@ -76,18 +149,12 @@ fn register(uploader: Uploader, edit tx: Tx, batch: Batch) -> Pushed {
   Pushed { ids }
 }
 
+// ## Copies
+
 data CopyOf is Json { run: Uuid }
 data Copied is Json { id: Uuid }
 
-data Original is Row {
-  id: Uuid,
-  model: Text,
-  scenario: Text,
-  variable: Text,
-  realization: Text,
-  period: Years,
-  training_dates: List<Day>,
-}
+data Original is Row { id: Uuid, identity: Identity, training_dates: List<Day> }
 
 fn copy_run(
   caller: SignedIn<Text>,
@@ -109,55 +176,27 @@ fn register_copy(uploader: Uploader, edit tx: Tx, original_id: Uuid) -> Copied {
   training_years = projects.training_years(uploader, edit tx)
   series.check_within(original.training_dates, training_years, "training.dates")
   check_room(uploader, edit tx, 1)
-  if is_registered(uploader, edit tx, original) {
+  if is_duplicate(uploader, edit tx, original.identity) {
     fail error.conflict("this run is already registered", code: "duplicate_run")
   }
 
   // The values stay in the database. Loading them would cost a tiny request up to 100 MB.
-  status = corrections.first_status(uploader, edit tx, original.variable)
-  id = tx.execute_one<Uuid>("""
-    insert into {uploader.runs()} (
-      model, scenario, variable, realization, first_year, last_year, status,
-      training_dates, training_amounts, future_dates, future_amounts)
-    select model, scenario, variable, realization, first_year, last_year, {status},
-      training_dates, training_amounts, future_dates, future_amounts
-    from {uploader.originals()} original where original.id = {original.id}
-    returning id
-    """)
-  Copied { id: error.found(id) }
+  source: sql.Rows<BothSeries> = """
+    select training_dates, training_amounts, future_dates, future_amounts
+    from {uploader.originals()} where id = {original.id}
+    """
+  Copied { id: error.found(insert_run(uploader, edit tx, original.identity, source)) }
 }
 
-fn is_registered(uploader: Uploader, edit tx: Tx, run: Original) -> Bool {
-  found = tx.one<Uuid>("""
-    select id from {uploader.runs()}
-    where variable = {run.variable} and model = {run.model} and scenario = {run.scenario}
-      and realization = {run.realization}
-      and first_year = {run.period.first} and last_year = {run.period.last}
-    """)
+// A copy asks this first, since its insert can't tell a duplicate from an original that has gone.
+fn is_duplicate(uploader: Uploader, edit tx: Tx, run: Identity) -> Bool {
+  found = tx.one<Uuid>(
+    "select id from {uploader.runs()} join {run.as_row()} named using ({identity_columns})"
+  )
   found is not none
 }
 
-fn check_room(uploader: Uploader, edit tx: Tx, more_runs: Size) {
-  registered = row.required(tx.one<Int>("select count(*) from {uploader.runs()}"))
-  if registered > max_runs_per_project - more_runs { fail error.conflict(code: "too_many_runs") }
-}
-
-// Returns none if the project already has this run.
-fn insert_run(uploader: Uploader, edit tx: Tx, new: NewRun) -> Uuid? {
-  status = corrections.first_status(uploader, edit tx, new.variable)
-  tx.execute_one<Uuid>("""
-    insert into {uploader.runs()} (
-      model, scenario, variable, realization, first_year, last_year, status,
-      training_dates, training_amounts, future_dates, future_amounts)
-    values (
-      {new.model}, {new.scenario}, {new.variable}, {new.realization},
-      {new.period.first}, {new.period.last}, {status},
-      {new.training.dates}::text[], {new.training.amounts()}::numeric[],
-      {new.future.dates}::text[], {new.future.amounts()}::numeric[])
-    on conflict (project, variable, model, scenario, realization, first_year, last_year) do nothing
-    returning id
-    """)
-}
+// ## Showing and deleting
 
 pub data Run is Json {
   id: Uuid,
