@@ -8,7 +8,7 @@ import ./scenes { join, with_server }
 
 with scenarios, Keys, KeyChecks = FakeKeys.with_keys([("DATABASE_URL", "".bytes)])
 
-fn set_up_lab(name: Str) -> Customer {
+fn set_up_customer(name: Str) -> Customer {
   (owner, editor, viewer) = (join(name), join("{name}-editor"), join("{name}-viewer"))
   leaver = join("{name}-leaver")
   id = owner.post("/projects", scenes.new_project.replace("Alps", name)).text_at("id")
@@ -31,7 +31,7 @@ fn set_up_lab(name: Str) -> Customer {
   path = scenes.add_run(owner, project, scenes.new_run("{name}-1", future: [5, 25]))
   _ = scenes.add_run(script, project, scenes.new_run("{name}-2"))
 
-  // Both labs have to send the same requests, so this can't poll.
+  // Both customers have to send the same requests, so this can't poll.
   scenarios.wait(2s)
   expect owner.get("{path}/corrected.csv").status() == 200
   for runs in ["/runs", "{project}/runs"] {
@@ -48,10 +48,11 @@ fn set_up_lab(name: Str) -> Customer {
   }
 }
 
-// This finds each route by itself, and fails if one lab can see, count or change another's data.
+// This finds each route by itself, and fails if one customer can see, count or change another's
+// data.
 test "each route keeps projects apart" {
   set_time_limit(10m)
-  access_test.run(with_server, set_up_lab, [
+  access_test.run(with_server, set_up_customer, [
     :shared_input("POST /projects/:project/members", "name"),  // An owner may add any account.
   ])
 }
@@ -82,21 +83,21 @@ type Sender = session | key
 type Loss = demoted | removed | signed_out | project_deleted  // To sign a key out is to revoke it.
 
 // A project with a second owner. The uploader is that owner, or a script with a key of theirs.
-data Lab { owner: TestClient, project: Text, uploader: TestClient, key_id: Text? }
+data Team { owner: TestClient, project: Text, uploader: TestClient, key_id: Text? }
 
-fn Lab.new(owner: TestClient, sender: Sender, name: Str = "bo") -> Lab {
+fn Team.new(owner: TestClient, sender: Sender, name: Str = "bo") -> Team {
   (second, project) = (join(name), scenes.add_project(owner))
   _ = scenes.set_role(owner, project, name, "owner")
   if sender is :session {
-    return Lab { owner, project, uploader: second, key_id: none }
+    return Team { owner, project, uploader: second, key_id: none }
   }
 
   key = scenes.request_key(second, project, name)
-  Lab { owner, project, uploader: scenes.script_with(key), key_id: key.text_at("id") }
+  Team { owner, project, uploader: scenes.script_with(key), key_id: key.text_at("id") }
 }
 
 // Returns the reply's status.
-fn Lab.send(self, upload: Upload, over: Duration = 0s) -> Int {
+fn Team.send(self, upload: Upload, over: Duration = 0s) -> Int {
   client = @uploader.with_slow_body(over)
   match upload {
     :observations => scenes.observe(client, @project, [1]).status()
@@ -104,7 +105,7 @@ fn Lab.send(self, upload: Upload, over: Duration = 0s) -> Int {
   }
 }
 
-fn Lab.take_access(self, loss: Loss) {
+fn Team.take_access(self, loss: Loss) {
   reply = match (loss, @key_id) {
     (:demoted, _) => scenes.set_role(@owner, @project, "bo", "viewer")
     (:removed, _) => @owner.delete(scenes.member_path(@owner, @project, 1))
@@ -130,12 +131,12 @@ table refusal(sender: Sender, loss: Loss) -> Int {
 test "an upload is refused if its sender loses access while its body arrives" {
   (upload, sender, loss) = (each(Upload.all), each(Sender.all), each(Loss.all))
   with_server(() => {
-    lab = Lab(join("ann"), sender)
+    team = Team(join("ann"), sender)
     (status, _) = tasks.all(
-      () => lab.send(upload, over: 4s),
+      () => team.send(upload, over: 4s),
       () => {
         wait(2s)
-        lab.take_access(loss)
+        team.take_access(loss)
       },
     )
 
@@ -169,8 +170,8 @@ test "an upload that has been admitted and read is saved only if its sender stil
   (upload, sender) = (each(Upload.all), each(Sender.all))
   role: Role? = each(some(Role.owner), some(Role.viewer), none)
   with_server(() => {
-    lab = Lab(join("ann"), sender)
-    (_, status) = tasks.all(() => change_role_slowly(role), () => lab.send(upload, over: 500ms))
+    team = Team(join("ann"), sender)
+    (_, status) = tasks.all(() => change_role_slowly(role), () => team.send(upload, over: 500ms))
     success = if upload is :runs { 201 } else { 204 }
     expect (status, saved_uploads()) == if role is some(:owner) { (success, 1) } else { (404, 0) }
   })
@@ -185,16 +186,16 @@ test "once a key or a session has ended, an upload that had begun with it saves 
     ann = join("ann")
     var statuses = List<Int>()
     for head_start in -200..=200 by 20 {
-      lab = Lab(ann, sender, "bo{head_start}")
+      team = Team(ann, sender, "bo{head_start}")
       scenarios.set_peer("sql", :slow(20ms))
       (status, saved_at_end) = tasks.all(
         () => {
           wait(200ms)
-          lab.send(:runs)
+          team.send(:runs)
         },
         () => {
           wait(Duration.from_ms(200 + head_start))
-          lab.take_access(:signed_out)
+          team.take_access(:signed_out)
           saved_uploads()
         },
       )

@@ -7,6 +7,10 @@ import server/scenarios { Reply, TestClient, becomes_true, kill, start, wait }
 import server/test_db
 import ./database { Migrations }
 import ./main
+import ./monthly {
+  Monthly, a_by_month, a_by_year, a_report_by_month, corrected, filled_rows, last_column, mapped,
+  monthly_run, observe_monthly, observed, one_higher, run_a, uncovered,
+}
 import ./scenes {
   add_project, add_run, becomes_corrected, join, one_season, set_seasons, twelve_seasons,
   with_server,
@@ -14,74 +18,12 @@ import ./scenes {
 
 with scenarios, Keys, KeyChecks = FakeKeys.with_keys([("DATABASE_URL", "".bytes)])
 
-pub type Monthly = List<(Int, F64)>  // Each value follows its month.
-
-pub fn series_in(year: Int, samples: Monthly) -> Text {
-  dates = samples.map(((month, _)) => "{year}-{month.zero_pad(2)}-15")
-  scenes.series(dates, samples.map(((_, value)) => value))
-}
-
-pub fn observe(client: TestClient, project: Str, samples: Monthly, variable: Str = "tas") {
-  expect client.put("{project}/observations/{variable}", series_in(1990, samples)).status() == 204
-}
-
-pub fn new_run(model: Str, training: Monthly, future: Monthly) -> Text {
-  scenes.run_of(model, series_in(1990, training), series_in(2050, future))
-}
-
-pub const observed: Monthly = [(1, 0), (1, 10), (7, 20), (7, 30)]
-pub const one_higher: Monthly = [(1, 1), (1, 11), (7, 21), (7, 31)]
-
-pub fn run_a(model: Str = "A") -> Text {
-  new_run(model, [(1, 4), (1, 14), (7, 12), (7, 32)], [(7, 13), (1, 13), (1, 20), (7, 10)])
-}
-
-pub const a_by_year: Str = "15 15 23.333333333 7.5"
-const a_by_month: Str = "20.5 9 16 18"
-const a_report_by_month: List<Text> = ["1,5,9,5,16.5,12.5", "7,25,22,25,11.5,19.25"]
-
-fn last_column(sheet: Reply) -> Text {
-  sheet.body.lines()[1..].map(line => line.cut_last(',').1 else panic("it has columns")).join(" ")
-}
-
-// Waits for the run's corrected values.
-pub fn corrected(client: TestClient, run: Str) -> Text {
-  expect becomes_corrected(client, run)
-  last_column(client.get("{run}/corrected.csv"))
-}
-
-// Waits for the run's uncovered months.
-pub fn uncovered(client: TestClient, run: Str) -> Text {
-  expect becomes_true(2m, () => client.get(run).text_at("status") == "uncovered")
-  client.get(run).json_at("uncovered_months")
-}
-
-// Returns the months of each season in the mapping, and how many pairs it has.
-fn mapped(client: TestClient, run: Str) -> List<Text> {
-  mapping = client.get("{run}/mapping")
-  List.filled_by(mapping.int_at("seasons.size"), at => {
-    pairs = mapping.int_at("seasons.{at}.model.size")
-    expect mapping.int_at("seasons.{at}.observed.size") == pairs
-    "{mapping.json_at("seasons.{at}.months")} {pairs}"
-  })
-}
-
-// Returns the report's rows that aren't empty.
-pub fn filled_rows(sheet: Reply) -> List<Text> {
-  [header, ..] = sheet.body.lines() else panic("it has a header")
-  expect header == "month,observed,training_raw,training_corrected,future_raw,future_corrected"
-  rows = sheet.body.lines()[1..]
-  expect rows.map(row => Text(row.cut(',').0)) == List.filled_by(12, at => "{at + 1}")
-  expect rows.all(row => row.count(",") == 5)
-  rows.filter(row => not row.ends_with(",,,,,")).map(row => Text(row))
-}
-
 // The scene gets the owner, the project and run A, which has been corrected with twelve seasons.
 fn with_run_a(scene: fn(TestClient, Text, Text)) {
   with_server(() => {
     ann = join("ann")
     project = add_project(ann)
-    observe(ann, project, observed)
+    observe_monthly(ann, project, observed)
     run = add_run(ann, project, run_a())
     expect corrected(ann, run) == a_by_year
     expect set_seasons(ann, project, twelve_seasons).status() == 204
@@ -111,7 +53,11 @@ test "the same seasons in another order change nothing, and new observations are
     expect last_column(ann.get("{run}/corrected.csv")) == a_by_month
     expect test_db.rows("select revision from run") == [[some("1")]]
 
-    observe(scenes.script_with(scenes.request_key(ann, project, "ann")), project, one_higher)
+    observe_monthly(
+      scenes.script_with(scenes.request_key(ann, project, "ann")),
+      project,
+      one_higher,
+    )
     expect corrected(ann, run) == "21.5 10 17 19"
   })
 }
@@ -119,13 +65,13 @@ test "the same seasons in another order change nothing, and new observations are
 test "seasons leave other variables' and other projects' runs alone" {
   with_run_a((ann, project, _) => {
     other = add_project(ann)
-    observe(ann, other, observed)
-    observe(ann, project, observed, "pr")
+    observe_monthly(ann, other, observed)
+    observe_monthly(ann, project, observed, "pr")
     runs = [add_run(ann, other, run_a()), add_run(ann, project, run_a().replace("tas", "pr"))]
     for run in runs { expect corrected(ann, run) == a_by_year }
 
     _ = set_seasons(ann, project, "[[1,2,3,4,5,6],[7,8,9,10,11,12]]")
-    observe(ann, project, one_higher)
+    observe_monthly(ann, project, one_higher)
     for run in runs {
       expect last_column(ann.get("{run}/corrected.csv")) == a_by_year
     }
@@ -157,10 +103,10 @@ test "each season has as many quantiles as its own training values call for" {
     ann = join("ann")
     project = add_project(ann)
     days = List.filled_by(200, day => (1, F64(day * 7 % 200)))
-    observe(ann, project, [(7, 4), (1, 1000), (7, 1)] + days + [(7, 3), (7, 2)])
+    observe_monthly(ann, project, [(7, 4), (1, 1000), (7, 1)] + days + [(7, 3), (7, 2)])
     _ = set_seasons(ann, project, twelve_seasons)
     training: Monthly = [(7, 0), (1, 200), (7, 5), (7, 0)] + days.reversed() + [(7, 0)]
-    run = add_run(ann, project, new_run("A", training, [(1, 199), (1, 199.5), (7, 0), (7, 6)]))
+    run = add_run(ann, project, monthly_run("A", training, [(1, 199), (1, 199.5), (7, 0), (7, 6)]))
     expect corrected(ann, run) == "199 599.5 1.99 5" and mapped(ann, run) == ["[1] 201", "[7] 101"]
   })
 }
@@ -169,8 +115,8 @@ test "a run with one training value is corrected against all of its season's obs
   with_server(() => {
     ann = join("ann")
     project = add_project(ann)
-    observe(ann, project, List.filled_by(12, at => (at + 1, F64(at))))
-    run = add_run(ann, project, new_run("A", [(7, 6)], [(7, 0), (7, 6), (7, 7)]))
+    observe_monthly(ann, project, List.filled_by(12, at => (at + 1, F64(at))))
+    run = add_run(ann, project, monthly_run("A", [(7, 6)], [(7, 0), (7, 6), (7, 7)]))
     expect corrected(ann, run) == "-6 5.5 12"
 
     _ = set_seasons(ann, project, twelve_seasons)
@@ -182,13 +128,17 @@ test "a run with one training value is corrected against all of its season's obs
 test "a long run is corrected even if most of its training values have no observations" {
   with_run_a((ann, project, _) => {
     training: Monthly = [(1, 4), (1, 14)] + List.filled_by(200, day => (3, F64(day)))
-    expect corrected(ann, add_run(ann, project, new_run("B", training, [(1, 9)]))) == "5"
+    expect corrected(ann, add_run(ann, project, monthly_run("B", training, [(1, 9)]))) == "5"
   })
 }
 
 test "a run is uncovered until each of its future values has a season with a mapping" {
   with_run_a((ann, project, covered) => {
-    run = add_run(ann, project, new_run("B", [(1, 4), (1, 14), (3, 8)], [(7, 9), (1, 9), (3, 9)]))
+    run = add_run(
+      ann,
+      project,
+      monthly_run("B", [(1, 4), (1, 14), (3, 8)], [(7, 9), (1, 9), (3, 9)]),
+    )
     expect uncovered(ann, run) == "[3,7]"
     for result in ["corrected.csv", "mapping", "monthly.csv"] {
       refused = ann.get("{run}/{result}")
@@ -208,7 +158,7 @@ test "a run is uncovered until each of its future values has a season with a map
     expect ann.get(covered).text_at("status") == "corrected"
     expect ann.get(covered).json_at("uncovered_months") == "[]"
 
-    observe(ann, project, observed + [(3, 5)])
+    observe_monthly(ann, project, observed + [(3, 5)])
     expect ann.get(run).json_at("uncovered_months") != "[3,7]"
     expect uncovered(ann, run) == "[7]"
 
@@ -303,7 +253,7 @@ test "seasons that are chosen amid 200 corrections, just before a crash, reach e
   with_server(() => {
     ann = join("ann")
     project = add_project(ann)
-    observe(ann, project, observed)
+    observe_monthly(ann, project, observed)
     pushed = scenes.push(ann, project, List.filled_by(200, n => run_a("A{n}")))
     runs = List.filled_by(200, n => "{project}/runs/{pushed.text_at("ids.{n}")}")
 
@@ -328,7 +278,7 @@ test "when seasons race observations, a push and the background work, neither ch
   with_run_a((ann, project, _) => {
     // Until March shares a season with January, this run is uncovered.
     future: Monthly = [(3, 9)]
-    early = add_run(ann, project, new_run("B", [(1, 4), (1, 14)], future))
+    early = add_run(ann, project, monthly_run("B", [(1, 4), (1, 14)], future))
     scenarios.set_peer("sql", :slow(20ms))
     since = scenarios.checkpoint()
     _ = tasks.map_index(3, i => {
@@ -338,9 +288,9 @@ test "when seasons race observations, a push and the background work, neither ch
           expect set_seasons(ann, project, "[[1,2,3,4,5,6],[7,8,9,10,11,12]]").status() == 204
           expect ann.get(early).text_at("status") != "uncovered"
         }
-        1 => observe(ann, project, one_higher)
+        1 => observe_monthly(ann, project, one_higher)
         else => {
-          _ = add_run(ann, project, new_run("C", [(1, 4), (1, 14)], future))
+          _ = add_run(ann, project, monthly_run("C", [(1, 4), (1, 14)], future))
         }
       }
     })
@@ -358,8 +308,8 @@ test "a report that overlaps a change of seasons is never made from those that l
   with_server(() => {
     ann = join("ann")
     project = add_project(ann)
-    observe(ann, project, observed)
-    run = add_run(ann, project, new_run("B", [(1, 4), (1, 14)], [(3, 9)]))
+    observe_monthly(ann, project, observed)
+    run = add_run(ann, project, monthly_run("B", [(1, 4), (1, 14)], [(3, 9)]))
     expect corrected(ann, run) == "15"
 
     scenarios.set_peer("sql", :slow(20ms))
