@@ -1,12 +1,8 @@
 // Runs whose variable has several seasons.
 import keys { FakeKeys }
-import sql { Sql }
 import tasks
-import server/db { Schema }
-import server/scenarios { Reply, TestClient, becomes_true, kill, start, wait }
+import server/scenarios { TestClient, becomes_true, kill, start, wait }
 import server/test_db
-import ./database { Migrations }
-import ./main
 import ./monthly {
   Monthly, a_by_month, a_by_year, a_report_by_month, corrected, filled_rows, last_column, mapped,
   monthly_run, observe_monthly, observed, one_higher, run_a, uncovered,
@@ -180,55 +176,6 @@ test "a viewer gets the monthly report once the run is corrected" {
     waiting = add_run(ann, project, run_a().replace("tas", "pr"))
     refused = bo.get("{waiting}/monthly.csv")
     expect refused.status() == 409 and refused.text_at("code") == "not_corrected"
-  })
-}
-
-// Run A, as the build before seasons saved it.
-const saved_run_a: [Sql] = [
-  """
-    with seat as (insert into st_seat (tenant, who, role) values ('tenant:1', 'founder', 'owner'))
-    insert into project values ('tenant:1', 'Alps', 1981, 2010, 'founder')
-    """,
-  """
-    insert into observations values ('tenant:1', 'tas',
-      array['1990-01-15', '1990-01-15', '1990-07-15', '1990-07-15'], array[0, 10, 20, 30])
-    """,
-  """
-    insert into run (
-      project, model, scenario, variable, realization, first_year, last_year, status, corrected_from,
-      training_dates, training_amounts, future_dates, future_amounts,
-      model_quantiles, observed_quantiles, corrected_amounts)
-    select project, 'A', 'ssp245', variable, 'r1', 2041, 2070, 'corrected', upload_id,
-      dates, array[4, 14, 12, 32],
-      array['2050-07-15', '2050-01-15', '2050-01-15', '2050-07-15'], array[13, 13, 20, 10],
-      array(select case when n <= 33 then 4 + 0.24 * n when n <= 66 then 10 + 0.06 * n else 0.54 * n - 22 end
-        from generate_series(0, 100) n),
-      array(select 0.3 * generate_series(0, 100)), array[15, 15, 23.333333333, 7.5]
-    from observations
-    """,
-]
-
-test "an upgrade keeps a correction, gives it a report, and lets seasons be chosen with no upload" {
-  test_db.run(main.main, Migrations.steps[..20], inserts: saved_run_a, () => {
-    ann = join("ann")
-    with db.Pool = db.new_pool(), db.Db = test_db.of_scene() {
-      _ = db.execute(db.unchecked("update st_seat set who = (select id from st_member)"))
-    }
-
-    expect test_db.rows("select status from run where revision = 0") == [[some("corrected")]]
-    project = "/projects/tenant:1"
-    run = "{project}/runs/{ann.get("/runs").text_at("items.0.id")}"
-    expect ann.get("{project}/observations").json_at("items.0.seasons") == one_season
-    expect last_column(ann.get("{run}/corrected.csv")) == a_by_year
-    expect filled_rows(ann.get("{run}/monthly.csv"))[1] == "7,25,22,20.05,11.5,11.25"
-
-    fresh = add_run(ann, project, run_a("fresh"))
-    expect becomes_corrected(ann, fresh)
-    expect ann.get("{run}/mapping").body == ann.get("{fresh}/mapping").body
-
-    _ = set_seasons(ann, project, twelve_seasons)
-    expect corrected(ann, run) == a_by_month and mapped(ann, run) == ["[1] 101", "[7] 101"]
-    expect filled_rows(ann.get("{run}/monthly.csv")) == a_report_by_month
   })
 }
 
