@@ -1,32 +1,29 @@
 # Ensemble Bias Correction
 
-An HTTP service on Postgres that corrects the bias of climate ensemble runs. A project uploads the
-observations for its training years and registers its runs. In the background, the service fits a
-quantile mapping for each season of a run and corrects its future values, which members download
-as CSV.
+Climate models run too warm, too cold, too wet or too dry, each in its own way, so an ensemble's runs
+have to be corrected against observations before they can be compared. This HTTP service does that.
+You create a project, upload the observations for its training years, and push your runs. In the
+background, the service fits a quantile mapping for each run and corrects its future values. The
+project's members can then browse the runs, and download the corrected series as CSV.
 
 ## Running it
 
+The service needs Postgres 14 or later. These commands build it, and start it on a development
+database, at 127.0.0.1:8080:
+
     stet build
-    DATABASE_URL=postgres://user:password@localhost/ensemble tmp/main
+    sh kit/bin/with-database tmp/main
 
-It needs Postgres 14 or later, creates its own tables, and listens on 127.0.0.1:8080. `HOST` and
-`PORT` change that, and `HOSTS` lists the names that it answers to. Several copies can share a
-database. Each opens up to 28 connections to it: 12 for long changes, and 16 for all else, or as many
-as `SQL_POOL` says. To try it on a development database, run `sh kit/bin/with-database tmp/main`.
+It belongs on a network of trusted people. Anyone who can reach it may join, an owner may add any
+account to a project without asking its holder, and storage has no quota. To use a database of your
+own, see "Deploying and upgrading".
 
-The service belongs on a network of trusted people. Anyone who can reach it may join, an owner may
-add any account to a project without asking its holder, and storage has no quota.
+## Correcting a run
 
-To upgrade from a build that has no seasons, stop its copies first, since one that replaced some
-observations would lose their seasons. They won't start again. Existing corrections stay.
-
-If that build is also older than the migration `require_quantile_for_each_value`, its mappings may
-have too few quantiles. Before it listens, the new build then discards the correction of each run
-that has over 101 training values, which takes about 8 s for 1,000 of the largest. Those runs are
-`pending` until they've been corrected again.
-
-## An example
+Run this in a second terminal. It needs `curl` and `python3`. Ann joins, and creates a project and a
+key for her upload script. The script uploads three observed temperatures, and pushes one run. A run
+has `training` values, which the mapping is fitted to, and `future` values in its `period`, which
+are corrected. Ann then lists her corrected runs, and downloads this one.
 
 ```sh
 api() { path=$1; shift; curl -sS "127.0.0.1:8080$path" -H "content-type: application/json" "$@"; }
@@ -100,10 +97,17 @@ A season that lacks training values or observations has none. If a future value 
 becomes `uncovered`, and its `uncovered_months` lists the months of those values. Its download,
 mapping and report get 409 `uncovered` until new observations or seasons cover it.
 
-To see what a choice does, download a run's `monthly.csv`, which has a row for each of the 12 months:
+To see what a choice does, download a run's monthly report once it has been corrected again:
+
+```sh
+sleep 2
+api $project/runs/$run/monthly.csv -H "$ann"
+```
+
+It has a row for each of the 12 months, and begins:
 
     month,observed,training_raw,training_corrected,future_raw,future_corrected
-    1,5,9,5,16.5,12.5
+    1,23,20,23,25.05,29.8
     2,,,,,
 
 Each cell is the exact mean of that month's values over all years, rounded down at the ninth place.
@@ -119,6 +123,8 @@ this: compare `future_raw` less `training_raw` with `future_corrected` less `tra
 To compare two sets of observations or seasons, copy a run into a second project:
 
 ```sh
+other_project=/projects/$(api /projects -H "$ann" \
+  -d '{"name": "Alps, by station", "training_years": {"first": 1981, "last": 2010}}' | field '["id"]')
 api $other_project/runs/copy -H "$ann" -d "{\"run\": \"$run\"}"
 ```
 
@@ -168,15 +174,37 @@ the matches. Every list takes a `limit` of up to 100, and as `after`, the previo
 A script that may retry an upload or a copy should send an `idempotency-key` header, so that a repeat
 gets the first reply.
 
+## Limits
+
+The service doesn't judge whether a correction makes sense:
+- A run that's trained on part of a season, or on one value, is still `corrected` against all of that
+  season's observations.
+- A model that's too dry can lose its dry days. If it has more than twice as many as were observed,
+  they all get some rain.
+- Nothing is clipped, so rainfall can go below zero.
+
+Some things can't be done:
+- A project can't have more than 1,000 keys. Another gets 409 `too_many_keys`.
+- Observations can be replaced, but not removed.
+- A password can't be changed.
+- Nobody can be removed from a project while it's held by a long change (see below).
+
+A script should allow for these:
+- Paging by `status` while runs are being corrected can skip or repeat runs. Paging by `model` doesn't.
+- Different requests need different idempotency keys. A write that's sent at the same instant as a long
+  change with the same key can delay its own project's writes for 10 s, and then gets a 503 with no code.
+
+NOTES.md gives the largest uploads and projects, and the rules for names, dates and values.
+
 ## Long changes and busy projects
 
 In a project that has thousands of long runs, replacing observations, changing seasons or deleting the
-project can take minutes. Each of these long changes is allowed 30, so give the client and any proxy
-as long. Meanwhile the project is held: its other writes and its corrections wait, and so does a logout
-by the change's sender. A write or a logout that can't begin within 25 to 30 seconds gets 503
-`project_busy`. It has changed nothing, so send it again.
+project can take minutes. Each of these long changes is allowed 30 minutes, so give the client and any
+proxy as long. Meanwhile the project is held: its other writes and its corrections wait, and so does a
+logout by the change's sender. A write or a logout that can't begin within 25 to 30 seconds gets 503
+`project_busy`, whichever server has the long change. It has changed nothing, so send it again.
 
-Other projects are served as usual, within these limits. They're for each copy of the service, and the
+Other projects are served as usual, within these limits. They're for each running server, and the
 sizes are for each GB of its memory limit, which `STET_MEMORY` sets. Give it at least 1 GB for 32 MiB
 uploads.
 
@@ -193,7 +221,9 @@ If thousands of writes come faster than their senders can be looked up, some of 
 
 ## What's proved and what's tested
 
-Proved, for every input, once its values have been rounded to nine places:
+### Proved
+
+These hold for every input, once its values have been rounded to nine places:
 - Each value gets exactly the correction that a run with only its season's training values and
   observations would give it. No other season's samples change it.
 - Within a season, a larger value is never corrected to less than a smaller one.
@@ -216,7 +246,7 @@ Proved, for every input, once its values have been rounded to nine places:
 
 Those are about the calculation. Getting values into it and out of it is only tested, as listed below.
 
-Proved, for every route, including any that's added later:
+These hold for every route, including any that's added later:
 - A request reaches a project's runs and observations only after finding that its sender is a member.
 - Only `GET /runs` and a copy look for runs across projects, and they look only in the sender's own.
   A copy that's sent with a key looks only in that key's project.
@@ -229,44 +259,54 @@ the SQL that picks out a project's rows. Which rows Postgres then returns is onl
 `stet test` refuses a statement that names a table directly. They don't cover the background work,
 which has no sender, and is given each run's own project by the library.
 
-Only tested:
-- Reading and rounding uploads, finding a date's month, loading a run's samples, saving its results,
-  showing each season's mapping and writing the CSVs. In a download, each date stays with its own
-  values, in the order of the upload. A download, a mapping and a report of 200,000 values are
-  compared with a plain version in exact fractions.
-- That seasons are checked, put in order, and kept when their observations are replaced.
-- That the rows which come back never show or count a run from another project, and that a key only
-  uploads to its own. Every route is tried as a stranger and as someone who has been removed. Lists
-  and totals are compared with a plain list as members come and go, and an outsider gets the same
-  replies, byte for byte, whether or not a project has a run. How long a reply takes isn't compared.
-- That a copy gives the same answers as a push of its original's upload, up to the largest run, and
-  that neither run changes the other. That an outsider can't tell a run from a missing one by copying
-  it, and that a copy is saved whole or not at all when it races a deletion, a push or another copy.
-- That only an owner can delete a project, manage its keys, give roles or remove someone else.
-- That an upload saves nothing once its sender's role, key or session has ended, even if that
-  happens while it's arriving or waiting to be saved.
-- That a batch is saved whole, and that a run ends up corrected from the latest observations,
-  through races, crashes and lost replies. A change of seasons is tried with races and a crash.
-- That once a change of seasons or observations has been answered, nothing from the earlier ones is shown.
-- That an upgrade corrects again the runs that had too few quantiles, and no others, and that a run
-  which was corrected before there were seasons has a report.
-- That a crowd of writes to a busy project, from one member or many, holds up no other project, that
-  strangers don't delay a member's write, and that a project can be deleted or corrected again when
-  that takes minutes. A held lock stands in for a large project. The largest crowd is 3,500 writes
-  of one kind, on the built server. Each kind is sent with up to 1,536 unanswered, and again all at
-  once, with another project's reads and writes among it, which all have to succeed. With 1 GB of
-  memory, a burst of 4,800 also left those served, but one of 6,000 didn't.
-- That each kind of write, behind each kind of long change, is refused in time and changes nothing.
-  Most of those are also tried from a second copy of the service.
-- That another project's reads, writes and corrections are served during 12 long changes, while 18
-  more wait. That its writes are too while a logout waits, or crowds do for five projects, and that a
-  refused logout ends nothing.
-- That with 1 GB of memory, 20 pushes of 32 MB at once are each saved or refused, and that two are
-  saved while such pushes wait for up to 12 held projects.
-- That a series is refused if it's too small to keep or has -9999, and still opens if it's already saved.
-- The limits on a series' values, a batch's runs, a project's runs and variables, and someone's projects.
+### Only tested
 
-Checked by the database at every commit, whichever route, job or other program made it:
+**The numbers that you download are the calculated ones.**
+- Uploads are read and rounded, each date is put in its month, and the results are saved and shown
+  unchanged. In a download, each date stays with its own values, in the order of the upload. A download,
+  a mapping and a report of 200,000 values are compared with a plain version in exact fractions.
+- Seasons are checked, put in order, and kept when their observations are replaced.
+- A copy gives the same answers as a push of its original's upload, up to the largest run, and neither
+  run changes the other.
+
+**Results are up to date.**
+- A run ends up corrected from the latest observations, through races, crashes and lost replies. A
+  change of seasons is tried with races and a crash.
+- Once a change of seasons or observations has been answered, nothing from the earlier ones is shown.
+- An upgrade corrects again the runs that had too few quantiles, and no others. A run that was
+  corrected before there were seasons has a report, and a saved series that would now be refused still opens.
+
+**An upload is saved whole, or refused.**
+- A batch is saved whole or not at all. So is a copy that races a deletion, a push or another copy.
+- A series is refused if it's too small to keep or has -9999.
+- The limits hold on names, a series' values, a batch's runs, a project's runs, variables and keys,
+  and someone's projects.
+
+**A project is private to its members.**
+- The rows that come back never show or count a run from another project, and a key only uploads to
+  its own. Every route is tried as a stranger and as someone who has been removed. Lists and totals
+  are compared with a plain list as members come and go.
+- An outsider gets the same replies, byte for byte, whether or not a project has a run, even if they
+  try to copy it. How long a reply takes isn't compared.
+- Only an owner can delete a project, manage its keys, give roles or remove someone else.
+- An upload saves nothing once its sender's role, key or session has ended, even if that happens
+  while it's arriving or waiting to be saved.
+
+**A busy project doesn't hold up the others.** In these tests, a lock stands in for a large project.
+- A project can be deleted or corrected again when that takes minutes, and its reads are answered
+  while it's held.
+- Each kind of write that waits too long, behind each kind of long change, is refused in time and
+  changes nothing. Most of those are also tried from a second server.
+- Another project's reads, writes and corrections are served during 12 long changes, while 18 more
+  wait. Its writes are also served while a logout waits, and a refused logout ends nothing.
+- A crowd of writes to one held project, or to five, holds up no other, and strangers don't delay a
+  member's write. The largest crowd is 3,500 writes, on the built server with 1 GB of memory.
+- With 1 GB, 20 pushes of 32 MB at once are each saved or refused, and two are saved while such pushes
+  wait for up to 12 held projects.
+
+### Checked by the database
+
+The database checks these at every commit, whichever route, job or other program made it:
 - A project has an owner, and no run is registered twice.
 - A run has results only while its status is `corrected`, and uncovered months only while it's
   `uncovered`. Either names the seasons and the upload of observations that it came from. Those have
@@ -274,3 +314,20 @@ Checked by the database at every commit, whichever route, job or other program m
 - A run's mappings have, in all, at least as many quantiles as it has training values, unless one of
   its seasons has no mapping.
 - A run is `awaiting_observations` just when its variable has none.
+
+## Deploying and upgrading
+
+    stet build
+    DATABASE_URL=postgres://user:password@localhost/ensemble tmp/main
+
+The server creates its own tables. `HOST` and `PORT` say where it listens, and `HOSTS` lists the names
+that it answers to. Several servers can share a database. Each opens up to 28 connections to it: 12 for
+long changes, and 16 for all else, or as many as `SQL_POOL` says.
+
+To upgrade from a build that has no seasons, stop its servers first, since one that replaced some
+observations would lose their seasons. They won't start again. Existing corrections stay.
+
+If that build is also older than the migration `require_quantile_for_each_value`, its mappings may
+have too few quantiles. Before it listens, the new build then discards the correction of each run
+that has over 101 training values, which takes about 8 s for 1,000 of the largest. Those runs are
+`pending` until they've been corrected again.
